@@ -1,22 +1,64 @@
 // The record of what the serial has said. Scenes can be added to it, and never changed.
-import ./cast { Person }
-import ./plot { Crime, Move, Question }
+import ./cast { Person, everyone }
+import ./plot { Crime, Fact, Move, Question }
+
+pub data Published { fact: Fact, chapter: Int }
 
 pub data Scene {
   position: Size,  // How many scenes come before it.
   chapter: Int,
   move: Move,
   opens: Question?,
+  overturns: List<Published>,
 }
 
-pub type Refusal = same_person | no_questions | not_open(Question) | repeated_question
+pub fn Scene.is_twist(self) -> Bool { not @overturns.is_empty() }
+
+fn Scene.establishes(self) -> List<Fact> {
+  match @move {
+    :open(mystery, victim, witnesses) => {
+      crime = @opens?.crime else panic("a mystery opens a question")
+      alibis = (witnesses + [victim]).map(person => Fact.innocent(crime, person))
+      match mystery {
+        :murder => alibis + [Fact.dead(victim)]
+        :disappearance => alibis + [Fact.missing(crime)]
+        :theft | :blackmail | :haunting => alibis
+      }
+    }
+    :alibi(question, suspect) => [:innocent(question.crime, suspect)]
+    :reveal(culprit, questions) => questions.map(question => Fact.guilty(question.crime, culprit))
+    :reopen(crime, accused) => [:innocent(crime, accused)]
+    :wedding(one, other) => [:married(one, other)]
+    :clue(_, _) | :romance(_, _) | :quarrel(_, _) => []
+  }
+}
+
+pub type Refusal =
+  | same_person
+  | no_questions
+  | not_open(Question)
+  | repeated_question
+  | already_cleared
+  | no_confession
+  | contradicts(List<Published>)
+  | needless_twist
 
 pub type Canon {
   pub readonly chapter: Int = 1,  // The one that's being written.
   pub readonly scenes: List<Scene> = [],
+  pub readonly facts: List<Published> = [],  // Those that still stand.
 }
   // Nothing that has been written is changed or removed.
   claim every method { continues(old @scenes, @scenes) }
+  // A fact stands until a new scene overturns it or brings it to its natural end.
+  claim every method {
+    every published in old @facts {
+      @facts.has(published)
+        or (@scenes.size > (old @scenes).size
+          and @scenes.last() is some(scene)
+          and (scene.overturns.has(published) or scene.move.ends(published.fact)))
+    }
+  }
 
 pub spec fn continues(earlier: [Scene], later: [Scene]) -> Bool {
   earlier.size <= later.size and later[..earlier.size] == earlier
@@ -27,20 +69,42 @@ pub fn Canon.new() -> Canon { Canon {} }
 pub fn Canon.end_chapter(edit self) { @chapter += 1 }
 
 // Adds a scene to the current chapter, or fails with a Refusal.
-pub fn Canon.write(edit self, move: Move) -> Scene {
+pub fn Canon.write(edit self, move: Move, is_twist: Bool = false) -> Scene {
   claim if fails { identical(self, old self) }
   claim if succeeds {
     @scenes == old @scenes + [result] and result.move == move and result.chapter == @chapter
   }
 
-  if @refusal(move) is some(refusal) { fail refusal }
-  scene = Scene {
-    position: @scenes.size,
-    chapter: @chapter,
-    move,
-    opens: @question_raised_by(move),
+  // A move that makes sense is accepted if, and only if, it's a twist just when it has to be.
+  claim succeeds
+    == ((old self).refusal(move) is none
+      and is_twist == any published in old @facts { move.contradicts(published.fact) })
+  claim if succeeds { result.is_twist() == is_twist }
+
+  // Without a twist, nobody confesses from the grave or in spite of an alibi, and nobody commits
+  // bigamy.
+  claim if succeeds and not is_twist and move is :reveal(culprit, questions) {
+    not (old self).holds(:dead(culprit))
+      and every question in questions { not (old self).holds(:innocent(question.crime, culprit)) }
   }
 
+  claim if succeeds and not is_twist and move is :wedding(one, other) {
+    every published in old @facts {
+      if published.fact is :married(first, second) {
+        one != first and one != second and other != first and other != second
+      }
+    }
+  }
+
+  if @refusal(move) is some(refusal) { fail refusal }
+  overturns = @facts.filter(published => move.contradicts(published.fact))
+  if is_twist and overturns.is_empty() { fail Refusal.needless_twist }
+  if not is_twist and not overturns.is_empty() { fail Refusal.contradicts(overturns) }
+
+  opens = @question_raised_by(move)
+  scene = Scene { position: @scenes.size, chapter: @chapter, move, opens, overturns }
+  @facts.retain(published => not move.contradicts(published.fact) and not move.ends(published.fact))
+  @facts += scene.establishes().map(fact => Published { fact, chapter: scene.chapter })
   @scenes.push(scene)
   scene
 }
@@ -51,6 +115,11 @@ fn Canon.refusal(self, move: Move) -> Refusal? {
   if Set.of(on_stage).size < on_stage.size { return :same_person }
   match move {
     :clue(question, _) => if @is_open(question) { none } else { :not_open(question) }
+    :alibi(question, suspect) => {
+      if not @is_open(question) { return :not_open(question) }
+      if @holds(:innocent(question.crime, suspect)) { :already_cleared } else { none }
+    }
+    :reopen(crime, accused) => if @holds(:guilty(crime, accused)) { none } else { :no_confession }
     :reveal(_, questions) => {
       if questions.is_empty() { return :no_questions }
       if Set.of(questions).size < questions.size { return :repeated_question }
@@ -61,10 +130,33 @@ fn Canon.refusal(self, move: Move) -> Refusal? {
 }
 
 fn Canon.question_raised_by(self, move: Move) -> Question? {
-  :open(mystery, victim, _) = move else return none
-  nth = @scenes.count(scene => scene.move is :open(earlier, _, _) and earlier == mystery)
-  crime = Crime { mystery, nth, victim }
+  crime = match move {
+    :open(mystery, victim, _) => {
+      nth = @scenes.count(scene => scene.move is :open(earlier, _, _) and earlier == mystery)
+      Crime { mystery, nth, victim }
+    }
+    :reopen(unsolved, _) => unsolved
+    else => return none
+  }
+
   Question { number: @questions().size + 1, crime, opened_in: @chapter }
+}
+
+pub fn Canon.holds(self, fact: Fact) -> Bool { @facts.any(published => published.fact == fact) }
+
+// Whether someone can appear in a scene without a twist.
+pub fn Canon.is_present(self, person: Person) -> Bool {
+  not @holds(:dead(person))
+    and not @facts.any(published => published.fact is :missing(crime) and crime.victim == person)
+}
+
+// Returns those who could confess to a crime without a twist.
+pub fn Canon.suspects(self, crime: Crime) -> List<Person> {
+  everyone().filter(person => @is_present(person) and not @holds(:innocent(crime, person)))
+}
+
+pub fn Canon.culprit(self, crime: Crime) -> Person? {
+  everyone().first_where(person => @holds(:guilty(crime, person)))
 }
 
 pub fn Canon.scenes_of(self, chapter: Int) -> List<Scene> {

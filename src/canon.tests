@@ -1,3 +1,4 @@
+import ./plot { Mystery }
 import ./stories { ada, barnaby, clara, open }
 
 test "one revelation answers several questions, and leaves the others open" {
@@ -35,4 +36,69 @@ test "moves that make no sense are refused" {
   _ = canon.write(:reveal(clara, [theft]))
   expect canon.write(:reveal(barnaby, [theft])) fails :not_open(_)
   expect canon.write(:clue(theft, clara)) fails :not_open(_)
+}
+
+test "a witness can only be the culprit by a twist, which overturns just that alibi" {
+  var canon = Canon()
+  theft = canon.write(:open(:theft, ada, [barnaby])).opens else panic("it opens a question")
+  alibi = Published { fact: :innocent(theft.crime, barnaby), chapter: 1 }
+  expect canon.suspects(theft.crime) == [2, 3, 4, 5, 6]
+  expect canon.write(:reveal(barnaby, [theft])) fails :contradicts(_)
+  expect canon.write(:reveal(clara, [theft]), is_twist: true) fails :needless_twist
+
+  expect canon.write(:reveal(barnaby, [theft]), is_twist: true).overturns == [alibi]
+  expect canon.culprit(theft.crime) == barnaby and not canon.holds(alibi.fact)
+  expect canon.holds(:innocent(theft.crime, ada))
+}
+
+test "the dead and the missing need a twist to appear, and then they stay" {
+  var canon = Canon()
+  question = open(edit canon, each(Mystery.murder, Mystery.disappearance), ada)
+  _ = canon.write(:clue(question, ada))
+  moves: List<Move> = [
+    :romance(clara, ada),
+    :quarrel(ada, clara),
+    :wedding(clara, ada),
+    :open(:theft, ada, []),
+    :open(:theft, clara, [ada]),
+    :reveal(ada, [question]),
+  ]
+  move = each(moves)
+  expect canon.write(move) fails :contradicts(_)
+  expect not canon.is_present(ada)
+
+  _ = canon.write(move, is_twist: true)
+  expect canon.is_present(ada)
+}
+
+test "an answer brings back the missing, but not the dead" {
+  var canon = Canon()
+  disappearance = open(edit canon, :disappearance, ada)
+  murder = open(edit canon, :murder, barnaby)
+  _ = canon.write(:reveal(clara, [disappearance, murder]))
+  expect canon.is_present(ada) and not canon.is_present(barnaby)
+}
+
+test "a widow can marry again, and a wife can't" {
+  var canon = Canon()
+  _ = canon.write(:wedding(ada, barnaby))
+  expect canon.write(:wedding(clara, ada)) fails :contradicts(_)
+
+  _ = open(edit canon, :murder, barnaby)
+  expect not canon.write(:wedding(clara, ada)).is_twist()
+}
+
+test "taking back a confession opens a new question, and the old alibis still stand" {
+  var canon = Canon()
+  theft = open(edit canon, :theft, ada)
+  _ = canon.write(:alibi(theft, barnaby))
+  expect canon.write(:alibi(theft, barnaby)) fails :already_cleared
+  expect canon.write(:reopen(theft.crime, clara), is_twist: true) fails :no_confession
+
+  _ = canon.write(:reveal(clara, [theft]))
+  expect canon.write(:reopen(theft.crime, clara)) fails :contradicts(_)
+  _ = canon.write(:reopen(theft.crime, clara), is_twist: true)
+  again = Question { ..theft, number: 2 }
+  expect canon.unanswered() == [again]
+  expect canon.write(:reveal(each(ada, barnaby, clara), [again])) fails :contradicts(_)
 }

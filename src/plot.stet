@@ -1,4 +1,5 @@
-// The vocabulary of a plot: crimes, the questions that they raise, and the moves that fill a page.
+// The vocabulary of a plot: crimes, the questions that they raise, the moves that fill a page, and
+// the facts that those moves can contradict.
 import ./cast { Person }
 
 pub type Mystery = murder | disappearance | theft | blackmail | haunting
@@ -12,10 +13,19 @@ pub data Question { number: Int, crime: Crime, opened_in: Int }
 pub type Move =
   | open(mystery: Mystery, victim: Person, witnesses: List<Person>)
   | clue(question: Question, suspect: Person)
+  | alibi(question: Question, suspect: Person)
   | reveal(culprit: Person, questions: List<Question>)
+  | reopen(crime: Crime, accused: Person)  // Takes back a confession, and asks again.
   | romance(Person, Person)
   | quarrel(Person, Person)
   | wedding(Person, Person)
+
+pub type Fact =
+  | dead(Person)
+  | missing(Crime)           // Its victim stays away until the disappearance is explained.
+  | married(Person, Person)  // Until death parts them.
+  | innocent(Crime, Person)
+  | guilty(Crime, Person)
 
 pub fn Move.answers(self, question: Question) -> Bool {
   self is :reveal(_, questions) and questions.has(question)
@@ -25,8 +35,36 @@ pub fn Move.answers(self, question: Question) -> Bool {
 pub fn Move.on_stage(self) -> List<Person> {
   match self {
     :open(_, victim, witnesses) => witnesses + [victim]
-    :clue(_, _) => []
+    :clue(_, _) | :alibi(_, _) | :reopen(_, _) => []
     :reveal(culprit, _) => [culprit]
     :romance(one, other) | :quarrel(one, other) | :wedding(one, other) => [one, other]
+  }
+}
+
+pub fn Move.contradicts(self, fact: Fact) -> Bool {
+  match fact {
+    :dead(person) => @on_stage().has(person)
+    :missing(crime) => @on_stage().has(crime.victim)
+    :married(one, other) =>
+      self is :wedding(_, _) and (@on_stage().has(one) or @on_stage().has(other))
+    :innocent(crime, person) => self is :reveal(culprit, questions)
+      and culprit == person
+      and questions.any(question => question.crime == crime)
+    :guilty(crime, person) => @clears(crime, person)
+  }
+}
+
+fn Move.clears(self, crime: Crime, person: Person) -> Bool {
+  self == :reopen(crime, person)
+    or (self is :alibi(question, suspect) and question.crime == crime and suspect == person)
+}
+
+// Whether the fact runs out on its own terms with this move, which is no contradiction.
+pub fn Move.ends(self, fact: Fact) -> Bool {
+  match fact {
+    :missing(crime) =>
+      self is :reveal(_, questions) and questions.any(question => question.crime == crime)
+    :married(one, other) => self is :open(:murder, victim, _) and (victim == one or victim == other)
+    :dead(_) | :innocent(_, _) | :guilty(_, _) => false
   }
 }
