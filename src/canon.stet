@@ -10,14 +10,17 @@ pub data Scene {
   move: Move,
   opens: Question?,
   overturns: List<Published>,
+  ends: List<Published>,  // The facts that ran out on their own terms.
 }
 
 pub fn Scene.is_twist(self) -> Bool { not @overturns.is_empty() }
 
+pub fn Scene.opened(self) -> Question { @opens else panic("this kind of scene opens a question") }
+
 fn Scene.establishes(self) -> List<Fact> {
   match @move {
     :open(mystery, victim, witnesses) => {
-      crime = @opens?.crime else panic("a mystery opens a question")
+      crime = @opened().crime
       alibis = (witnesses + [victim]).map(person => Fact.innocent(crime, person))
       match mystery {
         :murder => alibis + [Fact.dead(victim)]
@@ -102,7 +105,8 @@ pub fn Canon.write(edit self, move: Move, is_twist: Bool = false) -> Scene {
   if not is_twist and not overturns.is_empty() { fail Refusal.contradicts(overturns) }
 
   opens = @question_raised_by(move)
-  scene = Scene { position: @scenes.size, chapter: @chapter, move, opens, overturns }
+  ends = @facts.filter(published => move.ends(published.fact) and not overturns.has(published))
+  scene = Scene { position: @scenes.size, chapter: @chapter, move, opens, overturns, ends }
   @facts.retain(published => not move.contradicts(published.fact) and not move.ends(published.fact))
   @facts += scene.establishes().map(fact => Published { fact, chapter: scene.chapter })
   @scenes.push(scene)

@@ -40,7 +40,7 @@ test "moves that make no sense are refused" {
 
 test "a witness can only be the culprit by a twist, which overturns just that alibi" {
   var canon = Canon()
-  theft = canon.write(:open(:theft, ada, [barnaby])).opens else panic("it opens a question")
+  theft = canon.write(:open(:theft, ada, [barnaby])).opened()
   alibi = Published { fact: :innocent(theft.crime, barnaby), chapter: 1 }
   expect canon.suspects(theft.crime) == [2, 3, 4, 5, 6]
   expect canon.write(:reveal(barnaby, [theft])) fails :contradicts(_)

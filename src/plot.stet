@@ -20,6 +20,30 @@ pub type Move =
   | quarrel(Person, Person)
   | wedding(Person, Person)
 
+pub table Kind | pages: Int {
+  open         | 1
+  clue         | 1
+  alibi        | 1
+  reveal       | 2
+  reopen       | 1
+  romance      | 1
+  quarrel      | 1
+  wedding      | 2
+}
+
+pub fn Move.kind(self) -> Kind {
+  match self {
+    :open(_, _, _) => :open
+    :clue(_, _) => :clue
+    :alibi(_, _) => :alibi
+    :reveal(_, _) => :reveal
+    :reopen(_, _) => :reopen
+    :romance(_, _) => :romance
+    :quarrel(_, _) => :quarrel
+    :wedding(_, _) => :wedding
+  }
+}
+
 pub type Fact =
   | dead(Person)
   | missing(Crime)           // Its victim stays away until the disappearance is explained.

@@ -1,12 +1,26 @@
 // Helpers for the tests that need a story.
+import random
 import ./canon { Canon }
 import ./cast { Person }
 import ./plot { Mystery, Question }
+import ./prose { Serial }
 
 pub const ada: Person = 0
 pub const barnaby: Person = 1
 pub const clara: Person = 2
 
 pub fn open(edit canon: Canon, mystery: Mystery, victim: Person) -> Question {
-  canon.write(:open(mystery, victim, [])).opens else panic("a mystery opens a question")
+  canon.write(:open(mystery, victim, [])).opened()
+}
+
+// Returns a serial whose cast are Ada, Barnaby, Clara and so on.
+pub fn alphabet_serial() -> Serial {
+  var rng = random.new(1)
+  var serial = Serial { ..Serial.generate(edit rng), phrasing: 0 }
+  for person, name in ["Ada", "Barnaby", "Clara", "Digby", "Edith", "Felix", "Georgiana"] {
+    serial.cast.characters[person].name = name
+    serial.cast.characters[person].gender = if person % 2 == 0 { :woman } else { :man }
+  }
+
+  serial
 }

@@ -1,0 +1,201 @@
+// Puts scenes, questions and facts into words.
+import random
+import ./canon { Canon, Published, Scene }
+import ./cases { Case }
+import ./cast { Cast, Person }
+import ./plot { Crime, Fact, Question }
+
+// The names and other particulars that make one serial read differently from another.
+pub data Serial { title: Text, cast: Cast, phrasing: u8 }
+
+const title_nouns: List<Text> = ["Secret", "Curse", "Shadow", "Heirs", "Sorrows", "Riddle"]
+
+const houses: List<Text> = [
+  "Gallowmere", "Harrow Grange", "Crake Abbey", "Withering Court", "Mourne Hall",
+]
+
+pub fn Serial.generate(edit rng: random.Rng) -> Serial {
+  title = "The {title_nouns[rng.below(title_nouns.size)]} of {houses[rng.below(houses.size)]}"
+  Serial { title, cast: Cast.generate(edit rng), phrasing: u8(rng.below(256)) }
+}
+
+const clue_scenes: List<Text> = [
+  "a maid finds <evidence> under <one>'s mattress.",
+  "<one>'s trunk bursts open on the stairs, and out falls <evidence>.",
+  "the spaniel digs up <evidence> beneath <one>'s window.",
+  "the inspector forces <one>'s wardrobe, and discovers <evidence>.",
+  "a parcel in <one>'s handwriting comes back undelivered. Inside is <evidence>.",
+  "a loose board in <one>'s room is found to hide <evidence>.",
+  "the rag-and-bone man swears that he had <evidence> from <one>.",
+]
+
+const alibi_scenes: List<Text> = [
+  "a bishop swears that <one> was losing to him at whist the whole time.",
+  "it comes out that <one> was in the village lock-up at the time, for singing.",
+  "a dentist's ledger shows that <one> was under gas at the very hour.",
+]
+
+const romance_scenes: List<Text> = [
+  "<one> and <other> shelter from the rain in the summerhouse, and stay long after it stops.",
+  "<one> turns the pages while <other> plays. Neither notices that the music is upside down.",
+  "<one> sprains an ankle, with some care, just where <other> is bound to pass.",
+  "<one> and <other> dance three times running. The county counts.",
+  "<one> lends <other> a book of sonnets, with one line underscored.",
+]
+
+const quarrel_scenes: List<Text> = [
+  "<one> calls <other> a viper before the whole table. The soup is thrown.",
+  "<one> finds <other> listening at a keyhole, and opens the door very suddenly.",
+  "<one> cuts <other> dead on the church steps, and goes back to do it again.",
+  "<one> and <other> have words about money. A Ming vase does not survive them.",
+]
+
+const wedding_scenes: List<Text> = [
+  "<one> marries <other>. At \"any just impediment\" the whole church turns to the door, but it is only the wind.",
+  "<one> and <other> fly by night to Gretna Green, and are married over the anvil.",
+  "Bells! <one> and <other> are married in a thunderstorm, and even the sexton weeps.",
+]
+
+// Returns the summary of one of the canon's scenes.
+pub fn Serial.scene(self, canon: Canon, scene: Scene) -> Text {
+  action = match scene.move {
+    :open(_, _, witnesses) => @opening(scene.opened().crime, witnesses)
+    :clue(question, suspect) => {
+      text = @stock_scene(clue_scenes, canon, scene, suspect)
+        .replace("<evidence>", @evidence(canon, scene))
+      "As to {@label(question)}: {text}"
+    }
+    :alibi(question, suspect) =>
+      "As to {@label(question)}: {@stock_scene(alibi_scenes, canon, scene, suspect)}"
+    :reveal(culprit, questions) => @revelation(canon, scene.chapter, culprit, questions)
+    :reopen(_, accused) => "{@cast.name(accused)} is innocent, and the case is open again."
+    :romance(one, other) => @stock_scene(romance_scenes, canon, scene, one, other)
+    :quarrel(one, other) => @stock_scene(quarrel_scenes, canon, scene, one, other)
+    :wedding(one, other) => @stock_scene(wedding_scenes, canon, scene, one, other)
+  }
+
+  var sentences = List<Text>()
+  if scene.is_twist() { sentences.push("A TWIST!") }
+  sentences += scene.overturns.map(published => @excuse(published.fact))
+  sentences.push(action)
+  sentences += scene.ends.filter_map(published => @aftermath(published.fact))
+  sentences.join(" ")
+}
+
+// Takes the templates in turn, so that each is used before any is repeated.
+fn Serial.stock_scene(
+  self,
+  templates: [Text],
+  canon: Canon,
+  scene: Scene,
+  one: Person,
+  other: Person? = none,
+) -> Text {
+  earlier = canon.scenes[..scene.position].count(each => each.move.kind() == scene.move.kind())
+  text = templates[(earlier + @phrasing) % templates.size].replace("<one>", @cast.name(one))
+  if other is some(person) { text.replace("<other>", @cast.name(person)) } else { text }
+}
+
+fn Serial.opening(self, crime: Crime, witnesses: [Person]) -> Text {
+  text = @about_victim(@case(crime).opening, crime)
+  if witnesses.is_empty() { return text }
+  "{text} {@names(witnesses)}, in plain view throughout, cannot be behind it."
+}
+
+fn Serial.revelation(
+  self,
+  canon: Canon,
+  chapter: Int,
+  culprit: Person,
+  questions: [Question],
+) -> Text {
+  character = @cast.characters[culprit]
+  var text = "{character.name} {character.surname}, the {character.role}, is unmasked!"
+  for question in questions {
+    solution = if question.crime.victim == culprit {
+      "<culprit> staged the whole affair of {@label(question)}."
+    } else {
+      @about_victim(@case(question.crime).solution, question.crime)
+    }
+
+    text.add(" " + solution.replace("<culprit>", character.name))
+    exhibits = canon.fair_clues(question, culprit, chapter)
+      .map(clue => "{@evidence(canon, clue)} (ch. {clue.chapter})")
+    text.add(
+      if exhibits.is_empty() { " No proof is offered." } else { " The proof: {listed(exhibits)}." }
+    )
+  }
+
+  "{text} \"{character.motive}\" {character.gender.subject} cries.".replace(".\" ", ",\" ")
+}
+
+fn Serial.evidence(self, canon: Canon, clue: Scene) -> Text {
+  :clue(question, _) = clue.move else panic("only a clue has evidence")
+  earlier = canon.scenes[..clue.position].count(
+    scene => scene.move is :clue(about, _) and about.crime == question.crime
+  )
+  @case(question.crime).evidence(earlier)
+}
+
+// Explains away a fact that a twist overturns.
+fn Serial.excuse(self, fact: Fact) -> Text {
+  match fact {
+    :dead(person) => "{@cast.name(person)} is alive: it was only catalepsy."
+    :missing(crime) =>
+      "{@cast.name(crime.victim)} crept home at once, and has been living in the attic."
+    :married(one, other) => "{@names([one, other])} were never married: an actor took the service."
+    :innocent(crime, person) =>
+      "All that cleared {@cast.name(person)} in the affair of {@case(crime).label} was a sham."
+    :guilty(crime, person) => "{@cast.name(person)}'s confession about {@case(crime).label} was a lie, told to shield another."
+  }
+}
+
+fn Serial.aftermath(self, ended: Fact) -> Text? {
+  match ended {
+    :missing(crime) => "{@cast.name(crime.victim)} is brought home, thinner but alive."
+    :married(one, other) => "So death parts {@names([one, other])}."
+    :dead(_) | :innocent(_, _) | :guilty(_, _) => none
+  }
+}
+
+pub fn Serial.fact(self, published: Published) -> Text {
+  statement = match published.fact {
+    :dead(person) => "{@cast.name(person)} is dead"
+    :missing(crime) => "{@cast.name(crime.victim)} is missing"
+    :married(one, other) => "{@names([one, other])} are married"
+    :innocent(crime, person) => "{@cast.name(person)} was not behind {@case(crime).label}"
+    :guilty(crime, person) => "{@cast.name(person)} was behind {@case(crime).label}"
+  }
+
+  "{statement} (ch. {published.chapter})"
+}
+
+pub fn Serial.question(self, question: Question) -> Text {
+  "#{question.number} {@about_victim(@case(question.crime).question, question.crime)}"
+}
+
+// Returns a few words for a question, such as "the poisoned sherry".
+pub fn Serial.label(self, question: Question) -> Text { @case(question.crime).label }
+
+pub fn Serial.names(self, people: [Person]) -> Text {
+  listed(people.map(person => "{@cast.name(person)}"))
+}
+
+fn Serial.case(self, crime: Crime) -> Case {
+  cases.of(crime.mystery, crime.nth + (@phrasing >> Int(crime.mystery)))
+}
+
+fn Serial.about_victim(self, template: Str, crime: Crime) -> Text {
+  victim = @cast.characters[crime.victim]
+  template
+    .replace("<victim>", victim.name)
+    .replace("<he>", victim.gender.subject)
+    .replace("<him>", victim.gender.object)
+    .replace("<his>", victim.gender.possessive)
+}
+
+// Joins items as in "a, b and c".
+pub fn listed(items: [Text]) -> Text {
+  if items.size < 2 { return items.join("") }
+  "{items[..items.size - 1].join(", ")} and {items[items.size - 1]}"
+}

@@ -1,0 +1,42 @@
+import ./plot { Mystery }
+import ./stories { ada, alphabet_serial, barnaby, clara, open }
+
+expect listed([]) == "" and listed(["a"]) == "a" and listed(["a", "b", "c"]) == "a, b and c"
+
+test "a revelation cites the clues of earlier chapters, and no others" {
+  var canon = Canon()
+  question = open(edit canon, :disappearance, ada)
+  _ = canon.write(:clue(question, clara))
+  _ = canon.write(:clue(question, barnaby))
+  canon.end_chapter()
+  _ = canon.write(:clue(question, barnaby))
+  scene = canon.write(:reveal(barnaby, [question]))
+  text = alphabet_serial().scene(canon, scene)
+  expect text.contains("in a hamper. The proof: a timetable marked at the tunnel (ch. 1). ")
+  expect text.ends_with("Ada is brought home, thinner but alive.")
+}
+
+test "a twist is announced, and explains what it overturns" {
+  var canon = Canon()
+  _ = open(edit canon, :murder, ada)
+  scene = canon.write(:quarrel(ada, clara), is_twist: true)
+  expect alphabet_serial()
+    .scene(canon, scene)
+    .starts_with("A TWIST! Ada is alive: it was only catalepsy. Ada calls Clara a viper")
+}
+
+test "every blank in every template is filled" {
+  serial = Serial { ..alphabet_serial(), phrasing: u8(each(0..64)) }
+  for mystery in Mystery.all {
+    var canon = Canon()
+    _ = canon.write(:romance(ada, clara))
+    _ = canon.write(:wedding(ada, clara))
+    _ = canon.write(:quarrel(ada, clara))
+    question = open(edit canon, mystery, ada)
+    _ = canon.write(:clue(question, clara))
+    _ = canon.write(:alibi(question, clara))
+    _ = canon.write(:reveal(barnaby, [question]))
+    expect not serial.question(question).contains("<")
+    for scene in canon.scenes { expect not serial.scene(canon, scene).contains("<") }
+  }
+}
