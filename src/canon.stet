@@ -67,6 +67,10 @@ pub spec fn continues(earlier: [Scene], later: [Scene]) -> Bool {
   earlier.size <= later.size and later[..earlier.size] == earlier
 }
 
+pub spec fn Canon.has_new_twist(self) -> Bool {
+  any scene in @scenes { scene.chapter == @chapter and scene.is_twist() }
+}
+
 pub fn Canon.new() -> Canon { Canon {} }
 
 pub fn Canon.end_chapter(edit self) { @chapter += 1 }

@@ -55,6 +55,14 @@ pub fn Move.answers(self, question: Question) -> Bool {
   self is :reveal(_, questions) and questions.has(question)
 }
 
+// Returns the question that a clue or an alibi is about.
+pub fn Move.inquiry(self) -> Question? {
+  match self {
+    :clue(question, _) | :alibi(question, _) => question
+    else => none
+  }
+}
+
 // Returns those who appear in person. A clue can point at someone who isn't there.
 pub fn Move.on_stage(self) -> List<Person> {
   match self {

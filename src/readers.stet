@@ -1,0 +1,237 @@
+// The readership: what each circle of it remembers, how it takes a chapter, and what it then buys.
+import ./canon { Canon, Published, Scene }
+import ./cast { Person }
+import ./plot { Kind, Move, Mystery, Question }
+
+pub const max_credit = 3    // The most clues that count toward one answer.
+const threads_followed = 3  // The most questions that keep one reader in suspense.
+const neutral_trust = 50
+
+// `memory` is how many chapters a question can go unmentioned, and `patience` how many it can drag
+// on. `payoff` is their pleasure in each clue that's borne out, and `twist_cost` the trust that
+// they lose for each overturned fact.
+pub table Circle | title: Str       | memory: Int | patience: Int | payoff: Int | twist_cost: Int {
+  puzzlers       | "Puzzlers"       | 6           | 7             | 5           | 12
+  romantics      | "Romantics"      | 2           | 6             | 3           | 8
+  thrill_seekers | "Thrill-seekers" | 1           | 3             | 2           | 3
+  gossips        | "Gossips"        | 3           | 5             | 3           | 6
+}
+
+pub table is_favourite(circle: Circle, mystery: Mystery) -> Bool {
+  :puzzlers       | :murder or :theft            => true
+  :romantics      | :disappearance or :haunting  => true
+  :thrill_seekers | :murder or :haunting         => true
+  :gossips        | :blackmail or :disappearance => true
+  _               | _                            => false
+}
+
+// How much a circle enjoys a kind of scene for its own sake. A revelation has to earn its points.
+table taste(circle: Circle, kind: Kind) -> Int {
+  :puzzlers       | :clue or :alibi      => 3
+  :romantics      | :romance             => 8
+  :romantics      | :wedding             => 12
+  :thrill_seekers | :open or :reopen     => 8
+  :thrill_seekers | :quarrel             => 4
+  :gossips        | :quarrel or :wedding => 7
+  :gossips        | :romance             => 3
+  _               | :open or :reopen     => 2
+  _               | _                    => 0
+}
+
+pub type Stance = hooked | impatient | forgotten
+
+// Says how a circle feels about an open question, once it has read up to the end of `chapter`.
+pub fn Circle.stance(self, canon: Canon, question: Question, chapter: Int) -> Stance {
+  var mentioned_in = question.opened_in, waiting_since = question.opened_in
+  for scene in canon.scenes {
+    if scene.chapter > chapter { break }
+    if scene.move.inquiry() == question { mentioned_in = scene.chapter }
+    if scene.move.inquiry() == question and exposes_red_herring(canon, scene) {
+      waiting_since = scene.chapter
+    }
+  }
+
+  memory = @memory + (if is_favourite(self, question.crime.mystery) { 2 } else { 0 })
+  if chapter - mentioned_in > memory { return :forgotten }
+  if chapter - waiting_since > @patience { :impatient } else { :hooked }
+}
+
+fn exposes_red_herring(canon: Canon, scene: Scene) -> Bool {
+  scene.move is :alibi(question, suspect) and credit(canon, question, suspect, scene.chapter) > 0
+}
+
+// Returns what it's worth to name `culprit` as the answer to a question in `chapter`.
+pub fn credit(canon: Canon, question: Question, culprit: Person, chapter: Int) -> Int {
+  claim result == min(
+    3,
+    canon.scenes.count(scene => scene.chapter < chapter and scene.move == :clue(question, culprit)),
+  )
+
+  min(canon.fair_clues(question, culprit, chapter).size, max_credit)
+}
+
+pub table Topic | summary: Str              | trust: Int {
+  hooked        | "in suspense"             | 0
+  impatient     | "losing patience"         | 0
+  forgot        | "had lost the thread"     | 0
+  bored         | "nothing to wonder about" | 0
+  abandoned     | "left wondering"          | -5
+  sensation     | "a new sensation"         | 0
+  evidence      | "weighing the evidence"   | 0
+  romance       | "a courtship"             | 0
+  quarrel       | "a good row"              | 0
+  wedding       | "a wedding at last"       | 0
+  hasty_wedding | "a wedding of strangers"  | 0
+  fair          | "a fair answer"           | 2
+  unfair        | "an answer with no clues" | -5
+  cheer         | "it all fits!"            | 0
+  twist         | "lied to"                 | 0
+}
+
+pub type Subject = thread(Question) | people(List<Person>) | fact(Published) | serial
+pub data Feeling { topic: Topic, subject: Subject, points: Int }
+
+fn Circle.feelings_about(self, canon: Canon, scene: Scene) -> List<Feeling> {
+  points = taste(self, scene.move.kind()) / (1 + recent_repeats(canon, scene))
+  match scene.move {
+    :open(_, _, _) | :reopen(_, _) => [
+      Feeling { topic: :sensation, subject: :thread(scene.opened()), points },
+    ]
+    :clue(question, _) | :alibi(question, _) => {
+      if @stance(canon, question, scene.chapter - 1) is :forgotten { return [forgot(question)] }
+      [Feeling { topic: :evidence, subject: :thread(question), points }]
+    }
+    :reveal(culprit, questions) => @judge_revelation(canon, scene.chapter, culprit, questions)
+    :romance(one, other) => [Feeling { topic: :romance, subject: :people([one, other]), points }]
+    :quarrel(one, other) => [Feeling { topic: :quarrel, subject: :people([one, other]), points }]
+    :wedding(one, other) => {
+      subject = Subject.people([one, other])
+      courtship = min(courtship_before(canon, scene, one, other), 3)
+      if courtship == 0 {
+        return [Feeling { topic: :hasty_wedding, subject, points: -3 }]
+      }
+
+      [Feeling { topic: :wedding, subject, points: points * courtship }]
+    }
+  }
+}
+
+fn forgot(question: Question) -> Feeling {
+  Feeling { topic: :forgot, subject: :thread(question), points: -2 }
+}
+
+// Counts the scenes of the same kind that come before this one, in its chapter or the last.
+fn recent_repeats(canon: Canon, scene: Scene) -> Size {
+  canon.scenes[..scene.position].count(
+    earlier => earlier.chapter >= scene.chapter - 1 and earlier.move.kind() == scene.move.kind()
+  )
+}
+
+fn courtship_before(canon: Canon, wedding: Scene, one: Person, other: Person) -> Size {
+  romances: List<Move> = [:romance(one, other), :romance(other, one)]
+  canon.scenes.count(scene => scene.chapter < wedding.chapter and romances.has(scene.move))
+}
+
+fn Circle.judge_revelation(
+  self,
+  canon: Canon,
+  chapter: Int,
+  culprit: Person,
+  questions: [Question],
+) -> List<Feeling> {
+  // If no earlier chapter pointed at the culprit, a revelation wins neither readers nor trust.
+  claim if every question in questions {
+    every scene in canon.scenes {
+      scene.chapter >= chapter or scene.move != :clue(question, culprit)
+    }
+  } {
+    every feeling in result { feeling.points < 0 and feeling.topic.trust < 0 }
+  }
+
+  var feelings = questions.map(question => @judge_answer(canon, chapter, culprit, question))
+  settled = feelings.count(feeling => feeling.topic is :fair)
+  if settled > 1 {
+    feelings.push(Feeling {
+      topic: :cheer,
+      subject: :people([culprit]),
+      points: 10 * (settled - 1),
+    })
+  }
+
+  feelings
+}
+
+fn Circle.judge_answer(
+  self,
+  canon: Canon,
+  chapter: Int,
+  culprit: Person,
+  question: Question,
+) -> Feeling {
+  clues = credit(canon, question, culprit, chapter)
+  if clues == 0 {
+    return Feeling { topic: :unfair, subject: :thread(question), points: -@payoff }
+  }
+
+  if @stance(canon, question, chapter - 1) is :forgotten { return forgot(question) }
+  Feeling { topic: :fair, subject: :thread(question), points: clues * @payoff }
+}
+
+// Returns the feelings about the questions that the latest chapter leaves open.
+fn Circle.suspense(self, canon: Canon, is_finale: Bool) -> List<Feeling> {
+  var hooks = List<Feeling>(), complaints = List<Feeling>()
+  for question in reverse canon.unanswered() {
+    subject = Subject.thread(question)
+    interest = if is_favourite(self, question.crime.mystery) { 5 } else { 3 }
+    match @stance(canon, question, canon.chapter) {
+      :forgotten => {}
+      :hooked | :impatient if is_finale =>
+        complaints.push(Feeling { topic: :abandoned, subject, points: -2 * interest })
+      :impatient => complaints.push(Feeling { topic: :impatient, subject, points: -interest })
+      :hooked => hooks.push(Feeling { topic: :hooked, subject, points: interest })
+    }
+  }
+
+  if hooks.is_empty() and complaints.is_empty() and not is_finale {
+    return [Feeling { topic: :bored, subject: :serial, points: -6 }]
+  }
+
+  hooks.sort_by(hook => -hook.points)
+  complaints + hooks.first_items(threads_followed)
+}
+
+pub data Readers { circle: Circle, copies: Int = 1000, trust: Int = neutral_trust }
+pub data Reaction { before: Readers, after: Readers, feelings: List<Feeling> }
+
+// Reads the canon's current chapter.
+pub fn Readers.read(self, canon: Canon, is_finale: Bool = false) -> Reaction {
+  claim result.before == self and result.after.circle == @circle and result.after.copies >= 0
+  claim if canon.has_new_twist() { result.after.trust < @trust }
+
+  scenes = canon.scenes_of(canon.chapter)
+  overturned = scenes.flat_map(scene => scene.overturns)
+  feelings = scenes.flat_map(scene => @circle.feelings_about(canon, scene))
+    + overturned.map(published => Feeling {
+      topic: :twist,
+      subject: :fact(published),
+      points: 6 - @circle.twist_cost,
+    })
+    + @circle.suspense(canon, is_finale)
+
+  // Nothing else in a chapter can make up for a twist.
+  earned = feelings.sum(feeling => feeling.topic.trust)
+  trust = @trust
+    + (if overturned.is_empty() {
+      earned
+    } else {
+      min(earned, 0) - overturned.size * @circle.twist_cost
+    })
+
+  copies = copies_sold(@copies, feelings.sum(feeling => feeling.points), trust)
+  Reaction { before: self, after: Readers { circle: @circle, copies, trust }, feelings }
+}
+
+// An eighth of the readers drift away each week, and a chapter has to win their places back.
+fn copies_sold(last_week: Int, points: Int, trust: Int) -> Int {
+  max(last_week - last_week / 8 + 12 * points + 3 * (trust - neutral_trust), 0)
+}

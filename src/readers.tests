@@ -1,0 +1,75 @@
+import ./stories { ada, barnaby, clara, open }
+
+fn topics(circle: Circle, canon: Canon) -> List<Topic> {
+  Readers { circle }.read(canon).feelings.map(feeling => feeling.topic)
+}
+
+test "different readers remember different threads" {
+  var canon = Canon()
+  ghost = open(edit canon, :haunting, ada)
+  letters = open(edit canon, :blackmail, ada)
+  expect Circle.romantics.stance(canon, ghost, 5) is :hooked
+  expect Circle.romantics.stance(canon, letters, 5) is :forgotten
+  expect Circle.gossips.stance(canon, ghost, 5) is :forgotten
+  expect Circle.gossips.stance(canon, letters, 5) is :hooked
+}
+
+test "a clue renews memory, and only exposing a red herring renews patience" {
+  var canon = Canon()
+  theft = open(edit canon, :theft, ada)
+  for _ in 0..6 { canon.end_chapter() }
+  expect topics(:gossips, canon) == [:bored]
+  _ = canon.write(:clue(theft, clara))
+  expect topics(:gossips, canon) == [:forgot, :impatient]
+
+  canon.end_chapter()
+  _ = canon.write(:alibi(theft, barnaby))
+  expect Circle.gossips.stance(canon, theft, 8) is :impatient
+  _ = canon.write(:alibi(theft, clara))
+  expect Circle.gossips.stance(canon, theft, 8) is :hooked
+}
+
+test "readers cheer one revelation of two clued questions, but not two revelations or late clues" {
+  var canon = Canon()
+  questions: List<Question> = [open(edit canon, :theft, ada), open(edit canon, :haunting, ada)]
+  for question in questions { _ = canon.write(:clue(question, clara)) }
+  var rushed = copy canon
+  canon.end_chapter()
+  var separate = copy canon
+
+  _ = canon.write(:reveal(clara, questions))
+  _ = rushed.write(:reveal(clara, questions))
+  for question in questions { _ = separate.write(:reveal(clara, [question])) }
+  circle = each(Circle.all)
+  expect topics(circle, canon) == [:fair, :fair, :cheer, :bored]
+  expect topics(circle, separate) == [:fair, :fair, :bored]
+  expect topics(circle, rushed)
+    == [:sensation, :sensation, :evidence, :evidence, :unfair, :unfair, :bored]
+}
+
+test "a twist costs trust even when it's a fair answer" {
+  var canon = Canon()
+  theft = open(edit canon, :theft, ada)
+  _ = canon.write(:clue(theft, ada))
+  canon.end_chapter()
+  _ = canon.write(:reveal(ada, [theft]), is_twist: true)
+  expect Circle.all.map(circle => Readers { circle }.read(canon).after.trust) == [38, 42, 47, 44]
+}
+
+test "a wedding needs a courtship in an earlier chapter" {
+  var canon = Canon()
+  _ = canon.write(:romance(barnaby, ada))
+  has_waited = each(false, true)
+  if has_waited { canon.end_chapter() }
+  _ = canon.write(:wedding(ada, barnaby))
+  expect topics(:romantics, canon).has(if has_waited { :wedding } else { :hasty_wedding })
+}
+
+test "a question keeps readers, unless the serial ends on it" {
+  var canon = Canon()
+  readers = Readers { circle: :thrill_seekers }
+  expect readers.read(canon).after.copies == 803
+  _ = open(edit canon, :murder, ada)
+  expect readers.read(canon).after.copies == 1031
+  expect readers.read(canon, is_finale: true).after == Readers { ..readers, copies: 836, trust: 45 }
+}
