@@ -1,0 +1,37 @@
+// The writer's money, in shillings.
+
+pub const rent = 50
+pub const copies_per_shilling = 100
+
+pub type Standing = paid_up | warned | evicted
+
+pub type Purse { pub readonly shillings: Int = 40, pub readonly standing: Standing = :paid_up }
+
+pub fn Purse.new() -> Purse { Purse {} }
+
+pub fn fee(circulation: Int) -> Int { circulation / copies_per_shilling }
+
+pub fn Purse.settle_week(edit self, circulation: Int) {
+  // Nobody is put out who has paid, or who hasn't had a week's warning.
+  claim (@standing is :evicted) == (@shillings < 0 and (old @standing) is not :paid_up)
+
+  @shillings += fee(circulation) - rent
+  @standing = if @shillings >= 0 {
+    :paid_up
+  } else if @standing is :paid_up {
+    :warned
+  } else {
+    :evicted
+  }
+}
+
+test "a second week in debt means eviction, and paying up clears a warning" {
+  var purse = Purse()
+  purse.settle_week(999)
+  expect purse == Purse { shillings: -1, standing: :warned }
+  purse.settle_week(5100)
+  expect purse == Purse { shillings: 0, standing: :paid_up }
+  purse.settle_week(4900)
+  purse.settle_week(5000)
+  expect purse == Purse { shillings: -1, standing: :evicted }
+}
