@@ -1,0 +1,101 @@
+// One career: drafting a chapter, printing it, and living with the result.
+import random
+import ./canon { Canon, Scene, continues }
+import ./editor { Editor, Memo }
+import ./generator
+import ./plot { Move }
+import ./prose { Serial }
+import ./purse { Purse }
+import ./readers { Circle, Reaction, Readers }
+
+pub const pages_per_chapter = 3
+
+pub type Ending = completed | evicted | walked_out
+pub type DeskError = no_room(needed: Int, left: Int) | blank_draft
+
+// What came of printing a chapter.
+pub data Issue { chapter: Int, reactions: List<Reaction>, memo: Memo? }
+
+pub type Game {
+  pub readonly seed: u64,
+  pub readonly serial: Serial,
+  pub readonly published: Canon,
+  drafts: List<Canon> = [],  // The story as it would stand after each scene of the draft.
+  pub readonly readership: List<Readers>,
+  pub readonly editor: Editor,
+  pub readonly purse: Purse = Purse(),
+}
+  claim every draft in @drafts {
+    continues(@published.scenes, draft.scenes) and draft.chapter == @published.chapter
+  }
+  // Nothing that the player does, undoing included, changes a published scene.
+  claim every method { continues((old @published).scenes, @published.scenes) }
+
+pub fn Game.new(seed: u64) -> Game {
+  var rng = random.new(seed)
+  serial = Serial.generate(edit rng)
+  published = generator.backstory(seed, edit rng)
+  readership = Circle.all.map(circle => Readers { circle })
+  editor = Editor(readership.sum(readers => readers.copies), rng)
+  Game { seed, serial, published, readership, editor }
+}
+
+pub fn Game.circulation(self) -> Int { @readership.sum(readers => readers.copies) }
+
+// Returns how the run has ended, or none while there's a chapter to write.
+pub fn Game.ending(self) -> Ending? {
+  if @published.chapter > @editor.last_chapter { return :completed }
+  if @purse.standing is :evicted { :evicted } else { none }
+}
+
+// Returns the published story followed by the draft.
+pub fn Game.manuscript(self) -> read Canon { @drafts.last() else @published }
+
+pub fn Game.draft(self) -> List<Scene> { @manuscript().scenes_of(@published.chapter) }
+
+pub fn Game.pages_left(self) -> Int {
+  pages_per_chapter - @draft().sum(scene => scene.move.kind().pages)
+}
+
+// Adds a scene to the draft, or fails with a DeskError or the canon's Refusal.
+pub fn Game.write(edit self, move: Move, is_twist: Bool = false) -> Scene {
+  claim if fails { identical(self, old self) }
+
+  var manuscript = copy @manuscript()
+  scene = manuscript.write(move, is_twist)
+  if move.kind().pages > @pages_left() { fail DeskError.no_room(move.kind().pages, @pages_left()) }
+  @drafts.push(manuscript)
+  scene
+}
+
+pub fn Game.undo(edit self) { _ = @drafts.pop() else fail DeskError.blank_draft }
+
+// Publishes the draft, and ends the week.
+pub fn Game.print(edit self) -> Issue {
+  claim if fails { identical(self, old self) }
+  claim if succeeds {
+    @published.scenes == (old self).manuscript().scenes
+      and @published.chapter == (old @published).chapter + 1
+  }
+
+  // A twist costs the trust of every circle of readers.
+  claim @readership.size == (old @readership).size
+  claim if succeeds and (old self).manuscript().has_new_twist() {
+    every at, readers in @readership { readers.trust < (old @readership)[at].trust }
+  }
+
+  if @drafts.is_empty() { fail DeskError.blank_draft }
+  var manuscript = copy @manuscript()
+  chapter = manuscript.chapter
+  is_finale = chapter == @editor.last_chapter
+  reactions = @readership.map(readers => readers.read(manuscript, is_finale))
+  manuscript.end_chapter()
+  @drafts.clear()
+  @published = manuscript
+  @readership = reactions.map(reaction => reaction.after)
+
+  circulation = @circulation()
+  @purse.settle_week(circulation)
+  memo = if @ending() is none { @editor.review(chapter, circulation) } else { none }
+  Issue { chapter, reactions, memo }
+}
