@@ -1,0 +1,90 @@
+// Reads what the player types.
+import ./cast { Person }
+import ./game { Game }
+import ./generator
+import ./plot { Kind, Move, Mystery, Question }
+
+pub table Verb | kind: Kind | operands: Str | effect: Str {
+  murder       | :open      | "NAME"        | "open a question; NAME dies"
+  vanish       | :open      | "NAME"        | "open a question; NAME is gone until it's answered"
+  theft        | :open      | "NAME"        | "open a question; NAME is robbed"
+  blackmail    | :open      | "NAME"        | "open a question; NAME is threatened"
+  haunt        | :open      | "NAME"        | "open a question; NAME sees a ghost"
+  clue         | :clue      | "N NAME"      | "point question N at NAME"
+  alibi        | :alibi     | "N NAME"      | "clear NAME of question N"
+  reveal       | :reveal    | "NAME N..."   | "unmask NAME as the answer to these questions"
+  reopen       | :reopen    | "N"           | "take back an answer, and ask again (a twist)"
+  romance      | :romance   | "NAME NAME"   | "bring two people closer"
+  wedding      | :wedding   | "NAME NAME"   | "marry them, best after a long courtship"
+  quarrel      | :quarrel   | "NAME NAME"   | "set them at each other's throats"
+}
+
+pub table Action | effect: Str {
+  print          | "send the draft to press, and end the week"
+  undo           | "strike out the draft's last scene"
+  desk           | "show the open questions and the draft"
+  cast           | "show the characters"
+  facts          | "show what only a twist can contradict"
+  story          | "show every chapter so far"
+  readers        | "show their tastes, and what they remember"
+  help           | "show this page"
+  quit           | "walk out on the serial"
+}
+
+pub type Command = write(move: Move, is_twist: Bool) | act(Action)
+
+pub type Mistake =
+  | unknown_command
+  | usage(Verb)
+  | unknown_name
+  | unknown_question(Int)
+  | nobody_accused(Question)
+
+pub fn parse(game: Game, line: Str) -> Command {
+  plain = line.lower_ascii().replace(",", " ").replace("#", " ")
+  words = plain.words().list()
+  if words is [word] and Action.from_name(word) is some(action) { return :act(action) }
+  if words is ["twist", ..] { return :write(parse_move(game, words[1..]), true) }
+  :write(parse_move(game, words), false)
+}
+
+// Names and numbers can't be mistaken for each other, so they may come in any order.
+fn parse_move(game: Game, words: [Str]) -> Move {
+  first = words.first() else fail Mistake.unknown_command
+  verb = Verb.from_name(first) else fail Mistake.unknown_command
+  canon = game.manuscript()
+  var people = List<Person>(), questions = List<Question>()
+  for word in words[1..] {
+    if word.to_int() is some(number) {
+      questions.push(
+        canon.questions().first_where(question => question.number == number)
+          else fail Mistake.unknown_question(number)
+      )
+    } else if word != "and" {
+      people.push(game.serial.cast.find(word) else fail Mistake.unknown_name)
+    }
+  }
+
+  match (verb, people[..], questions[..]) {
+    (:murder, [victim], []) => mystery(game, :murder, victim)
+    (:vanish, [victim], []) => mystery(game, :disappearance, victim)
+    (:theft, [victim], []) => mystery(game, :theft, victim)
+    (:blackmail, [victim], []) => mystery(game, :blackmail, victim)
+    (:haunt, [victim], []) => mystery(game, :haunting, victim)
+    (:clue, [suspect], [question]) => :clue(question, suspect)
+    (:alibi, [suspect], [question]) => :alibi(question, suspect)
+    (:reveal, [culprit], _) => :reveal(culprit, questions)
+    (:reopen, [], [question]) => :reopen(
+      question.crime,
+      canon.culprit(question.crime) else fail Mistake.nobody_accused(question),
+    )
+    (:romance, [one, other], []) => :romance(one, other)
+    (:wedding, [one, other], []) => :wedding(one, other)
+    (:quarrel, [one, other], []) => :quarrel(one, other)
+    else => fail Mistake.usage(verb)
+  }
+}
+
+fn mystery(game: Game, kind: Mystery, victim: Person) -> Move {
+  generator.mystery(game.manuscript(), game.seed, kind, victim)
+}
