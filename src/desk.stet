@@ -1,0 +1,142 @@
+// Shows the writer's own notes, which the readers never see.
+import ./canon { Scene }
+import ./cast { Person, everyone }
+import ./commands { Action, Verb }
+import ./game { Game, pages_per_chapter }
+import ./plot { Mystery, Question }
+import ./prose { listed }
+import ./purse
+import ./readers { Circle, Stance, credit, is_favourite, max_credit }
+import ./sheet { Sheet }
+
+pub fn show_desk(edit sheet: Sheet, game: Game) {
+  sheet.heading(
+    "Your desk: {game.circulation().with_commas()} readers, {game.purse.shillings}s. in hand"
+  )
+  questions = game.manuscript().unanswered()
+  if questions.is_empty() { sheet.say("No questions are open.", lead: "  ") }
+  for question in questions { show_question(edit sheet, game, question) }
+  for scene in game.draft() { show_scene(edit sheet, game, scene) }
+}
+
+pub fn show_scene(edit sheet: Sheet, game: Game, scene: Scene) {
+  sheet.say(game.serial.scene(game.manuscript(), scene), lead: "  Draft: ")
+}
+
+pub fn show_question(edit sheet: Sheet, game: Game, question: Question) {
+  canon = game.manuscript()
+  suspects = canon.suspects(question.crime)
+  ruled_out = everyone().filter(
+    person => not suspects.has(person) and credit(canon, question, person, canon.chapter + 1) > 0
+  )
+  var notes = "Could be: {with_clues(game, question, suspects)}."
+  if not ruled_out.is_empty() {
+    notes.add(" By a twist: {with_clues(game, question, ruled_out)}.")
+  }
+
+  for (stance, caption) in [(Stance.impatient, "Impatient"), (Stance.forgotten, "Forgotten by")] {
+    circles =
+      Circle.all.filter(circle => circle.stance(canon, question, canon.chapter - 1) == stance)
+    if not circles.is_empty() {
+      notes.add(" {caption}: {circles.map(circle => circle.title).join(", ")}.")
+    }
+  }
+
+  sheet.say(game.serial.question(question), lead: "  ")
+  sheet.say(notes, lead: "       ")
+}
+
+// Marks each name with a star for each published clue, and a plus for each in the draft.
+fn with_clues(game: Game, question: Question, people: [Person]) -> Text {
+  if people.is_empty() { return "nobody" }
+  canon = game.manuscript()
+  people
+    .map(person => {
+      now = credit(canon, question, person, canon.chapter)
+      next_week = credit(canon, question, person, canon.chapter + 1)
+      "{game.serial.cast.name(person)}{"*".repeat(now)}{"+".repeat(next_week - now)}"
+    })
+    .join(", ")
+}
+
+pub fn show_cast(edit sheet: Sheet, game: Game) {
+  sheet.heading("The cast")
+  canon = game.manuscript()
+  for person in everyone() {
+    character = game.serial.cast.characters[person]
+    fate = if canon.is_present(person) {
+      ""
+    } else if canon.holds(:dead(person)) {
+      " (dead)"
+    } else {
+      " (missing)"
+    }
+
+    sheet.say(
+      "{character.name} {character.surname}{fate}, the {character.role}, who {character.habit}",
+      lead: "  ",
+    )
+  }
+}
+
+pub fn show_facts(edit sheet: Sheet, game: Game) {
+  sheet.heading("The facts")
+  for published in game.manuscript().facts { sheet.say(game.serial.fact(published), lead: "  ") }
+}
+
+pub fn show_readers(edit sheet: Sheet, game: Game) {
+  canon = game.published
+  for readers in game.readership {
+    circle = readers.circle
+    favourites =
+      Mystery.all.filter(mystery => is_favourite(circle, mystery)).map(mystery => mystery.name)
+    sheet.heading("{circle.title}: {readers.copies.with_commas()} copies, trust {readers.trust}")
+    sheet.say(
+      "They like {favourites.join(", ")}, {favourite_scenes(circle)}. They remember a question for {circle.memory.with_noun("quiet week", "quiet weeks")} (longer if it's to their taste), and wait {circle.patience} weeks for its answer. Each fact that you twist costs {circle.twist_cost} trust.",
+      lead: "  ",
+    )
+    for stance in Stance.all {
+      questions = canon.unanswered()
+        .filter(question => circle.stance(canon, question, canon.chapter - 1) == stance)
+      sheet.say(
+        listed(questions.map(question => game.serial.label(question))),
+        lead: "    {stance.name}: ",
+      )
+    }
+  }
+}
+
+table favourite_scenes(circle: Circle) -> Str {
+  :puzzlers       => "clues and alibis"
+  :romantics      => "romances and weddings"
+  :thrill_seekers => "new mysteries and quarrels"
+  :gossips        => "quarrels and weddings"
+}
+
+const advice: List<Text> = [
+  "Open questions sell copies, until readers forget them or lose patience.",
+  "A clue jogs their memory. An alibi for someone you've pointed at renews their patience.",
+  "An answer earns credit for up to {max_credit} clues against its culprit from earlier chapters. The desk marks those with *, and clues in the draft with +.",
+  "Readers cheer when one revelation fairly answers several questions.",
+  "Lost trust costs sales every week, and fair answers win it back.",
+  "You earn a shilling for each {purse.copies_per_shilling} copies, and the rent is {purse.rent}s. Two weeks running in debt, and you're out.",
+]
+
+pub fn show_help(edit sheet: Sheet) {
+  sheet.heading("Moves, and how many of a chapter's {pages_per_chapter} pages they take")
+  var moves = List<List<Text>>(), actions = List<List<Text>>()
+  for verb in Verb.all {
+    moves.push(["{verb.name} {verb.operands}", "{verb.kind.pages}", verb.effect])
+  }
+
+  moves.push(["twist MOVE", "", "let a move contradict the facts, and lose trust"])
+  sheet.columns(moves)
+  sheet.say("An initial will do for a NAME.", lead: "  ")
+
+  sheet.heading("Other commands")
+  for action in Action.all { actions.push([action.name, action.effect]) }
+  sheet.columns(actions)
+
+  sheet.heading("The trade")
+  for tip in advice { sheet.say(tip, lead: "  - ") }
+}

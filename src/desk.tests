@@ -1,0 +1,29 @@
+test "the desk tells published clues from drafted ones, and warns of those that need a twist" {
+  var game = Game(1), sheet = Sheet()
+  question = game.published.unanswered()[2]
+  suspect = game.published.suspects(question.crime)[0]
+  _ = game.write(:clue(question, suspect))
+  _ = game.print()
+  _ = game.write(:clue(question, suspect))
+  _ = game.write(:clue(question, question.crime.victim))
+  show_question(edit sheet, game, question)
+  text = sheet.lines.map(line => line.trim()).join(" ")
+  expect text.contains("Could be: {game.serial.cast.name(suspect)}*+,")
+  expect text.contains("By a twist: {game.serial.cast.name(question.crime.victim)}+.")
+}
+
+test "the cast list marks the victim of chapter eight" (seed: u64) {
+  var sheet = Sheet()
+  show_cast(edit sheet, Game(seed))
+  expect sheet.lines.count(line => line.contains("(dead)") or line.contains("(missing)")) == 1
+}
+
+test "each circle has one stance on each open question" (seed: u64) {
+  game = Game(seed)
+  var sheet = Sheet()
+  show_readers(edit sheet, game)
+  text = sheet.lines.map(line => line.trim()).join(" ")
+  for question in game.published.unanswered() {
+    expect text.count(game.serial.label(question)) == 4
+  }
+}
