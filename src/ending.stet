@@ -1,0 +1,57 @@
+// The last page: how the run ended, what the critics thought, and what was never answered.
+import ./canon { Canon }
+import ./game { Ending, Game }
+import ./readers { credit }
+import ./sheet { Sheet }
+
+pub fn show_ending(edit sheet: Sheet, game: Game, ending: Ending) {
+  canon = game.published
+  unanswered = canon.unanswered()
+  opened = canon.questions().size
+  fair = fair_answers(canon)
+  twists = canon.scenes.count(scene => scene.is_twist())
+
+  sheet.banner("THE END")
+  sheet.gap()
+  sheet.say(
+    match ending {
+      :completed => "{game.serial.title} concludes with chapter {canon.chapter - 1}. {notice(100 * fair / opened, game.circulation())}"
+      :evicted => "{game.serial.title} breaks off at chapter {canon.chapter - 1}, its author having no longer a table to write on."
+      :walked_out => "{game.serial.title} breaks off at chapter {canon.chapter - 1}. Its author was last seen boarding the boat train."
+    },
+    lead: "  ",
+  )
+  sheet.gap()
+  sheet.columns([
+    ["Circulation", game.circulation().with_commas()],
+    ["Purse", "{game.purse.shillings}s."],
+    ["Questions", "{opened} opened, {opened - unanswered.size} answered, {fair} of them fairly"],
+    ["Twists", "{twists}"],
+  ])
+
+  sheet.heading("Never answered")
+  if unanswered.is_empty() {
+    sheet.say("Nothing. Every question has its answer.", lead: "  ")
+  }
+
+  for question in unanswered {
+    sheet.say("{game.serial.question(question)} (ch. {question.opened_in})", lead: "  ")
+  }
+}
+
+fn fair_answers(canon: Canon) -> Int {
+  canon.scenes.sum(scene => {
+    :reveal(culprit, questions) = scene.move else return 0
+    questions.count(question => credit(canon, question, culprit, scene.chapter) > 0)
+  })
+}
+
+table notice(percent_fair: Int, circulation: Int) -> Str {
+  100     | 7000.. => "Crowds meet the mail boat for the last number. You are the talk of the age."
+  _       | 7000.. => "You are famous, and strangers will stop you about the loose ends until you die."
+  100     | 5000.. => "It comes out in three volumes, and the critics call it a piece of clockwork."
+  _       | 5000.. => "It does well on the railway bookstalls, and the editor asks what else you have."
+  100     | _      => "It is faultless, and is remembered fondly by several clergymen."
+  50..=99 | _      => "The Athenaeum notes that it has stopped."
+  _       | _      => "The fishmongers speak well of the paper that it was printed on."
+}
