@@ -1,0 +1,16 @@
+fn reply(edit session: Session, line: Str) -> Text {
+  session.respond(line).lines.map(row => row.trim()).join(" ")
+}
+
+test "a contradiction is refused with the fact that it breaks, and goes through as a twist" {
+  var session = Session(1)
+  question = session.game.published.unanswered()[0]
+  victim = copy session.game.serial.cast.name(question.crime.victim)
+  fact = "{victim} was not behind {session.game.serial.label(question)} (ch. 4)"
+  expect reply(edit session, "reveal {victim} 1").starts_with("! You have written that {fact}.")
+  expect reply(edit session, "print").starts_with("! You haven't written anything")
+  expect reply(edit session, "twist reveal {victim} 1").starts_with("Draft: A TWIST!")
+
+  issue = reply(edit session, "print")
+  expect issue.contains("You stated in print that {fact}.") and issue.contains("trust 33  -17")
+}
