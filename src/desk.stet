@@ -114,7 +114,7 @@ table favourite_scenes(circle: Circle) -> Str {
 }
 
 const advice: List<Text> = [
-  "Open questions sell copies, until readers forget them or lose patience.",
+  "Open questions sell copies, until readers forget them or lose patience. More than four at once are a muddle.",
   "A clue jogs their memory. An alibi for someone you've pointed at renews their patience.",
   "An answer earns credit for up to {max_credit} clues against its culprit from earlier chapters. The desk marks those with *, and clues in the draft with +.",
   "Readers cheer when one revelation fairly answers several questions.",

@@ -11,7 +11,7 @@ test "an issue shows its chapter, letters, circulation, rent and memo" {
     "As to {game.serial.label(game.published.unanswered()[2])}:",
     "  \"Well!\"\n      - Mrs. Crumb, cook (Gossips)",
     "Circulation {game.circulation().with_commas()} ({game.circulation() - 4000})",
-    "You earn {fee}s. and the rent is 50s. You have {fee - 10}s. left.",
+    "You earn {fee}s. and the rent is 45s. You have {fee - 10}s. left.",
     "You now end at chapter 22, not 20.",
   ]))
 }

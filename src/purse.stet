@@ -1,11 +1,11 @@
 // The writer's money, in shillings.
 
-pub const rent = 50
+pub const rent = 45
 pub const copies_per_shilling = 100
 
 pub type Standing = paid_up | warned | evicted
 
-pub type Purse { pub readonly shillings: Int = 40, pub readonly standing: Standing = :paid_up }
+pub type Purse { pub readonly shillings: Int = 35, pub readonly standing: Standing = :paid_up }
 
 pub fn Purse.new() -> Purse { Purse {} }
 
@@ -29,9 +29,9 @@ test "a second week in debt means eviction, and paying up clears a warning" {
   var purse = Purse()
   purse.settle_week(999)
   expect purse == Purse { shillings: -1, standing: :warned }
-  purse.settle_week(5100)
+  purse.settle_week(4600)
   expect purse == Purse { shillings: 0, standing: :paid_up }
-  purse.settle_week(4900)
-  purse.settle_week(5000)
+  purse.settle_week(4400)
+  purse.settle_week(4500)
   expect purse == Purse { shillings: -1, standing: :evicted }
 }

@@ -77,6 +77,7 @@ pub table Topic | summary: Str              | trust: Int {
   bored         | "nothing to wonder about" | 0
   abandoned     | "left wondering"          | -5
   sensation     | "a new sensation"         | 0
+  muddled       | "too many mysteries"      | 0
   evidence      | "weighing the evidence"   | 0
   romance       | "a courtship"             | 0
   quarrel       | "a good row"              | 0
@@ -94,9 +95,14 @@ pub data Feeling { topic: Topic, subject: Subject, points: Int }
 fn Circle.feelings_about(self, canon: Canon, scene: Scene) -> List<Feeling> {
   points = taste(self, scene.move.kind()) / (1 + recent_repeats(canon, scene))
   match scene.move {
-    :open(_, _, _) | :reopen(_, _) => [
-      Feeling { topic: :sensation, subject: :thread(scene.opened()), points },
-    ]
+    :open(_, _, _) | :reopen(_, _) => {
+      subject = Subject.thread(scene.opened())
+      if @is_one_too_many(canon, scene.opened()) {
+        return [Feeling { topic: :muddled, subject, points: -3 }]
+      }
+
+      [Feeling { topic: :sensation, subject, points }]
+    }
     :clue(question, _) | :alibi(question, _) => {
       if @stance(canon, question, scene.chapter - 1) is :forgotten { return [forgot(question)] }
       [Feeling { topic: :evidence, subject: :thread(question), points }]
@@ -114,6 +120,14 @@ fn Circle.feelings_about(self, canon: Canon, scene: Scene) -> List<Feeling> {
       [Feeling { topic: :wedding, subject, points: points * courtship }]
     }
   }
+}
+
+fn Circle.is_one_too_many(self, canon: Canon, new: Question) -> Bool {
+  in_mind = canon.unanswered().count(
+    question => question.number < new.number
+      and @stance(canon, question, new.opened_in) is not :forgotten
+  )
+  in_mind > threads_followed
 }
 
 fn forgot(question: Question) -> Feeling {

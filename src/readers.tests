@@ -73,3 +73,9 @@ test "a question keeps readers, unless the serial ends on it" {
   expect readers.read(canon).after.copies == 1031
   expect readers.read(canon, is_finale: true).after == Readers { ..readers, copies: 836, trust: 45 }
 }
+
+test "a fifth question at once is a muddle" {
+  var canon = Canon()
+  for _ in 0..5 { _ = open(edit canon, :theft, ada) }
+  expect topics(each(Circle.all), canon)[3..5] == [:sensation, :muddled]
+}

@@ -24,6 +24,7 @@ table from_the_vicar(topic: Topic) -> [Text; 2] {
   :bored         => ["There is nothing left in <it> to solve. I have gone back to Euclid.", "A mystery such as <it> ought, I submit, to contain a mystery."]
   :abandoned     => ["And <it>? My copy appears to lack a page.", "I shall go to my grave wondering about <it>."]
   :sensation     => ["I have started a fresh notebook for <it>.", "Kindly print a floor plan to go with <it>."]
+  :muddled       => ["Must we have <it> as well? I have run out of notebooks.", "Before embarking on <it>, you might finish what is on your plate."]
   :evidence      => ["Your hint about <it> did not escape me. It escaped the verger.", "I have tested the new evidence on <it> in the vestry. It holds."]
   :romance       => ["I take it that <it> are exchanging ciphers.", "I skipped the page with <it>. Was there a clue in it?"]
   :quarrel       => ["I note that <it> now have a motive apiece.", "I commend the Beatitudes to <it>."]
@@ -42,6 +43,7 @@ table from_miss_dove(topic: Topic) -> [Text; 2] {
   :bored         => ["I read <it> this week without once needing my salts.", "Nobody in <it> is in peril. How are they to discover their feelings?"]
   :abandoned     => ["To leave us without a word about <it>! I feel jilted.", "I shall wait for news of <it>, like Miss Havisham."]
   :sensation     => ["I fainted at <it>, and had it read to me again.", "How dreadful about <it>! Somebody must be comforted at once."]
+  :muddled       => ["Not <it> too! I have only so many nerves.", "I should like to care about <it>, but I am fully engaged."]
   :evidence      => ["I refuse to believe what you hint about <it>.", "Surely a person's eyes tell more about <it> than any clue."]
   :romance       => ["Oh, <it>! I have pressed the page in my prayer book.", "If you ever part <it>, I shall go into a decline."]
   :quarrel       => ["Anyone can see that <it> adore each other.", "Do let <it> make it up."]
@@ -60,6 +62,7 @@ table from_wilf(topic: Topic) -> [Text; 2] {
   :bored         => ["Nothing is up in <it>. Have you thought of a gorilla.", "Swapped <it> for a conker and I reckon I won."]
   :abandoned     => ["You never said about <it>!! I want my penny back.", "What about <it>? I know where your office is."]
   :sensation     => ["Cor, <it>! More like that please only with more blood.", "Read my sister the bit about <it> and she was sick. Champion."]
+  :muddled       => ["Now theres <it> and all. My head hurts.", "Is <it> the same as the other one or a new one."]
   :evidence      => ["Less finding things about <it> and more chasing.", "Ginger had to explain the bit about <it>."]
   :romance       => ["Tell <it> to pack it in.", "Could <it> fall down a mine."]
   :quarrel       => ["Let <it> have it out with cutlasses.", "We played <it> in the yard and I have lost a tooth."]
@@ -78,6 +81,7 @@ table from_the_cook(topic: Topic) -> [Text; 2] {
   :bored         => ["There are more secrets in my pantry than in <it>.", "With nothing in <it> to discuss, we have had to start on the master."]
   :abandoned     => ["So you mean to hush up <it>. Somebody has been paid.", "We never heard the end of <it>, so I have put one about myself."]
   :sensation     => ["Well! We had something very like <it> at my last place.", "I always said that house was due something like <it>."]
+  :muddled       => ["And now <it>! You have more pans on than you have hands.", "No room for <it>, thank you, till you have cleared the last course."]
   :evidence      => ["The servants could have told you that about <it>.", "I say nothing about <it>, but I have eyes."]
   :romance       => ["<it>, and no chaperone! I read it out twice.", "I saw how it was with <it> before you did."]
   :quarrel       => ["<it>, going at it like fishwives! It did me good.", "There is more between <it> than you are letting on."]
