@@ -19,20 +19,22 @@ pub fn Serial.generate(edit rng: random.Rng) -> Serial {
   Serial { title, cast: Cast.generate(edit rng), phrasing: u8(rng.below(256)) }
 }
 
+// Clues and alibis never say what anyone did or where they were, since the person may have been
+// dead or missing at the time, and the words would then contradict a fact.
 const clue_scenes: List<Text> = [
   "a maid finds <evidence> under <one>'s mattress.",
   "<one>'s trunk bursts open on the stairs, and out falls <evidence>.",
   "the spaniel digs up <evidence> beneath <one>'s window.",
   "the inspector forces <one>'s wardrobe, and discovers <evidence>.",
-  "a parcel in <one>'s handwriting comes back undelivered. Inside is <evidence>.",
+  "a parcel addressed to <one> is opened by mistake. Inside is <evidence>.",
   "a loose board in <one>'s room is found to hide <evidence>.",
-  "the rag-and-bone man swears that he had <evidence> from <one>.",
+  "the sweep puts his brush up <one>'s chimney, and brings down <evidence>.",
 ]
 
 const alibi_scenes: List<Text> = [
-  "a bishop swears that <one> was losing to him at whist the whole time.",
-  "it comes out that <one> was in the village lock-up at the time, for singing.",
-  "a dentist's ledger shows that <one> was under gas at the very hour.",
+  "the culprit's footprint is measured, and is nothing like <one>'s.",
+  "a bloodhound is given the culprit's scent, and yawns at <one>'s slippers.",
+  "a professor proves, by a new science, that the guilty thumbmark is not <one>'s.",
 ]
 
 const romance_scenes: List<Text> = [
