@@ -98,6 +98,7 @@ pub fn show_readers(edit sheet: Sheet, game: Game) {
     for stance in Stance.all {
       questions = canon.unanswered()
         .filter(question => circle.stance(canon, question, canon.chapter - 1) == stance)
+      if questions.is_empty() { continue }
       sheet.say(
         listed(questions.map(question => game.serial.label(question))),
         lead: "    {stance.name}: ",

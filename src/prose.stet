@@ -120,7 +120,9 @@ fn Serial.revelation(
       @about_victim(@case(question.crime).solution, question.crime)
     }
 
-    text.add(" " + solution.replace("<culprit>", character.name))
+    text.add(
+      " " + solution.replace("<culprit>", if character.gender is :woman { "She" } else { "He" })
+    )
     exhibits = canon.fair_clues(question, culprit, chapter)
       .map(clue => "{@evidence(canon, clue)} (ch. {clue.chapter})")
     text.add(
@@ -147,7 +149,7 @@ fn Serial.excuse(self, fact: Fact) -> Text {
       "{@cast.name(crime.victim)} crept home at once, and has been living in the attic."
     :married(one, other) => "{@names([one, other])} were never married: an actor took the service."
     :innocent(crime, person) =>
-      "All that cleared {@cast.name(person)} in the affair of {@case(crime).label} was a sham."
+      "{@cast.name(person)}'s innocence of {@case(crime).label} was a sham."
     :guilty(crime, person) => "{@cast.name(person)}'s confession about {@case(crime).label} was a lie, told to shield another."
   }
 }

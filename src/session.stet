@@ -66,7 +66,9 @@ fn Session.obey(edit self, edit sheet: Sheet, line: Str) {
     :write(move, is_twist) => {
       scene = @game.write(move, is_twist)
       desk.show_scene(edit sheet, @game, scene)
-      if scene.opens is some(question) { desk.show_question(edit sheet, @game, question) }
+      if (scene.opens else scene.move.inquiry()) is some(question) {
+        desk.show_question(edit sheet, @game, question)
+      }
     }
     :act(action) => @act(edit sheet, action)
   }

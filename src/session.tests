@@ -14,3 +14,9 @@ test "a contradiction is refused with the fact that it breaks, and goes through 
   issue = reply(edit session, "print")
   expect issue.contains("You stated in print that {fact}.") and issue.contains("trust 33  -17")
 }
+
+test "a clue against someone who has been cleared gets a warning while it can still be undone" {
+  var session = Session(1)
+  victim = copy session.game.serial.cast.name(session.game.published.unanswered()[0].crime.victim)
+  expect reply(edit session, "clue 1 {victim}").contains("By a twist: {victim}+.")
+}
