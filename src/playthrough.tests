@@ -1,0 +1,173 @@
+// Types random commands, and compares the game with a plain model of what has been established.
+import random
+import ./session { Session }
+
+// Crimes go by the number of the first question about them, and facts are words such as "dead 3".
+data Model {
+  crimes: List<Int> = [],  // One for each question.
+  open: List<Int> = [],
+  facts: List<Text> = [],
+}
+
+data Step { verb: Text, people: List<Int>, numbers: List<Int> }
+
+const mysteries: List<Text> = ["murder", "vanish", "theft", "blackmail", "haunt"]
+
+fn Model.ask(edit self, crime: Int) {
+  @crimes.push(crime)
+  @open.push(@crimes.size)
+}
+
+fn Model.contradicted(self, step: Step) -> List<Text> {
+  var starts = List<Text>()
+  for person in step.people {
+    if step.verb != "clue" and step.verb != "alibi" {
+      starts += ["dead {person}", "missing {person}"]
+    }
+
+    if step.verb == "reveal" {
+      starts += step.numbers.map(number => "innocent {person} #{@crimes[number - 1]}.")
+    }
+  }
+
+  if step.verb == "reopen" { starts.push("guilty #{@crimes[step.numbers[0] - 1]}.") }
+  @facts.filter(fact => {
+    starts.any(start => fact.starts_with(start))
+      or (step.verb == "wedding" and step.people.any(person => is_marriage_of(fact, person)))
+  })
+}
+
+fn is_marriage_of(fact: Str, person: Int) -> Bool {
+  fact.starts_with("married") and fact.contains("{person}")
+}
+
+fn Model.apply(edit self, step: Step, witnesses: [Int]) {
+  overturned = @contradicted(step)
+  @facts.retain(fact => not overturned.has(fact))
+  if mysteries.has(step.verb) {
+    victim = step.people[0]
+    crime = @crimes.size + 1
+    @ask(crime)
+    @facts += (witnesses + [victim]).map(person => "innocent {person} #{crime}.")
+    if step.verb == "vanish" { @facts.push("missing {victim} #{crime}.") }
+    if step.verb == "murder" {
+      @facts.retain(fact => not is_marriage_of(fact, victim))
+      @facts.push("dead {victim}")
+    }
+  }
+
+  if step.verb == "wedding" { @facts.push("married {step.people}") }
+  for number in step.numbers {
+    crime = @crimes[number - 1]
+    if step.verb == "alibi" { @facts.push("innocent {step.people[0]} #{crime}.") }
+    if step.verb == "reopen" {
+      @facts.push("innocent {overturned[0].last_bytes(1)} #{crime}.")
+      @ask(crime)
+    }
+
+    if step.verb == "reveal" {
+      @open.retain(other => other != number)
+      @facts.retain(fact => not (fact.starts_with("missing") and fact.ends_with("#{crime}.")))
+      @facts.push("guilty #{crime}. {step.people[0]}")
+    }
+  }
+}
+
+fn Model.makes_sense(self, step: Step) -> Bool {
+  if step.verb == "reopen" { return not @contradicted(step).is_empty() }
+  step.numbers.all(number => {
+    @open.has(number)
+      and not (step.verb == "alibi"
+        and @facts.has("innocent {step.people[0]} #{@crimes[number - 1]}."))
+  })
+}
+
+fn random_step(edit rng: random.Rng, question_count: Size) -> Step {
+  shapes: List<(Text, Size, Size)> = [
+    (mysteries[rng.below(5)], 1, 0),
+    ("clue", 1, 1),
+    ("alibi", 1, 1),
+    ("reveal", 1, 1),
+    ("reveal", 1, 2),
+    ("reopen", 0, 1),
+    ("romance", 2, 0),
+    ("quarrel", 2, 0),
+    ("wedding", 2, 0),
+  ]
+  (verb, people, numbers) = shapes[rng.below(shapes.size)]
+  Step {
+    verb,
+    people: rng.sample(List.filled_by(7, at => Int(at)), people),
+    numbers: rng.sample(List.filled_by(question_count, at => at + 1), numbers),
+  }
+}
+
+fn backstory_model(session: Session) -> Model {
+  var model = Model {}
+  for scene in session.game.published.scenes {
+    if scene.move is :open(mystery, victim, witnesses) {
+      model.apply(
+        Step { verb: mysteries[Int(mystery)], people: [victim], numbers: [] },
+        witnesses.map(person => Int(person)),
+      )
+    }
+  }
+
+  model
+}
+
+fn try_random_move(edit session: Session, edit model: Model, edit rng: random.Rng) {
+  step = random_step(edit rng, model.crimes.size)
+  is_twist = rng.below(2) == 0
+  operands = step.people.map(person => session.game.serial.cast.characters[person].name)
+    + step.numbers.map(number => "{number}")
+  pages = if step.verb == "reveal" or step.verb == "wedding" { 2 } else { 1 }
+  is_allowed = pages <= session.game.pages_left()
+    and model.makes_sense(step)
+    and is_twist != model.contradicted(step).is_empty()
+  reply = session.respond("{if is_twist { "twist" } else { "" }} {step.verb} {operands.join(" ")}")
+  expect reply.lines[0].starts_with(if is_allowed { "  Draft: " } else { "  ! " })
+  if not is_allowed { return }
+
+  // The game chooses the witnesses, so the model has to be told who they are.
+  witnesses: List<Int> = if session.game.draft().last()?.move is some(:open(_, _, chosen)) {
+    chosen.map(person => Int(person))
+  } else {
+    []
+  }
+
+  model.apply(step, witnesses)
+}
+
+// Returns the story so far, without the prompt that follows it.
+fn story(edit session: Session) -> Text {
+  lines = session.respond("story").lines
+  lines[..lines.size - 2].join("\n")
+}
+
+test "moves are refused, the story grows and the ending reads as the model says" (seed: u64) {
+  var session = Session(seed), rng = random.new(seed)
+  var model = backstory_model(session)
+  loop {
+    story_before = story(edit session)
+    var discarded = copy model
+    for _ in 0..5 { try_random_move(edit session, edit discarded, edit rng) }
+    for _ in 0..4 { _ = session.respond("undo") }
+    while session.game.pages_left() > 0 { try_random_move(edit session, edit model, edit rng) }
+    lines = session.respond("print").lines
+    expect lines.all(line => line.size <= 80 and not line.contains("<"))
+
+    if lines.find_where(line => line.contains("Never answered")) is some(at) {
+      expect lines[at..].filter_map(line => (try line.strip_prefix("  #")).cut(' ').0.to_int())
+        == model.open
+      return
+    }
+
+    expect story(edit session).starts_with(story_before)
+  }
+}
+
+test "any line gets a reply" (line: Text) {
+  var session = Session(1)
+  expect not session.respond(line).lines.is_empty()
+}
