@@ -44,6 +44,9 @@ pub fn Game.circulation(self) -> Int { @readership.sum(readers => readers.copies
 
 // Returns how the run has ended, or none while there's a chapter to write.
 pub fn Game.ending(self) -> Ending? {
+  // However the editor stretches the run, there's never a chapter 31.
+  claim if @published.chapter > 30 { result is not none }
+
   if @published.chapter > @editor.last_chapter { return :completed }
   if @purse.standing is :evicted { :evicted } else { none }
 }
