@@ -36,8 +36,8 @@ brings him back, and costs you your readers' trust.
   into sales is only tested.
 - The list of unanswered questions has exactly those that were opened and never answered. That the
   ending prints this list is only tested.
-- Each change to the run comes with a memo and leaves at least two chapters to write, and no run
-  goes past chapter 30.
+- Each change to the run comes with a memo and leaves at least two chapters to write, and every run
+  counts as over by the end of chapter 30. That the program then stops is only tested.
 - You're evicted if, and only if, you end two weeks running in debt.
 
 ## What's only tested

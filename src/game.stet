@@ -63,6 +63,14 @@ pub fn Game.pages_left(self) -> Int {
 // Adds a scene to the draft, or fails with a DeskError or the canon's Refusal.
 pub fn Game.write(edit self, move: Move, is_twist: Bool = false) -> Scene {
   claim if fails { identical(self, old self) }
+  claim if succeeds {
+    result.is_twist() == is_twist
+      and @manuscript().scenes == (old self).manuscript().scenes + [result]
+  }
+
+  claim if succeeds and not is_twist {
+    every published in (old self).manuscript().facts { not move.contradicts(published.fact) }
+  }
 
   var manuscript = copy @manuscript()
   scene = manuscript.write(move, is_twist)
@@ -80,6 +88,10 @@ pub fn Game.print(edit self) -> Issue {
     @published.scenes == (old self).manuscript().scenes
       and @published.chapter == (old @published).chapter + 1
   }
+
+  // The facts go to press with the scenes, and the editor's memo reaches the writer.
+  claim if succeeds { @published.facts == (old self).manuscript().facts }
+  claim if succeeds and result.memo is none { @editor.last_chapter == (old @editor).last_chapter }
 
   // A twist costs the trust of every circle of readers.
   claim @readership.size == (old @readership).size

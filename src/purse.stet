@@ -14,6 +14,7 @@ pub fn fee(circulation: Int) -> Int { circulation / copies_per_shilling }
 pub fn Purse.settle_week(edit self, circulation: Int) {
   // Nobody is put out who has paid, or who hasn't had a week's warning.
   claim (@standing is :evicted) == (@shillings < 0 and (old @standing) is not :paid_up)
+  claim (@standing is :paid_up) == (@shillings >= 0)
 
   @shillings += fee(circulation) - rent
   @standing = if @shillings >= 0 {
