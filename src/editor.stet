@@ -1,8 +1,8 @@
 // The editor, who keeps changing the length of the run.
 import random
 
-const longest_run = 30  // The magazine's volume ends here.
-const least_notice = 2  // The chapters that are left after the harshest cut.
+pub const longest_run = 30  // The magazine's volume ends here.
+const least_notice = 2      // The chapters that are left after the harshest cut.
 
 pub type Reason = selling_well | selling_badly | gap_to_fill | space_wanted
 pub data Memo { reason: Reason, was: Int, now: Int }

@@ -118,7 +118,10 @@ fn backstory_model(session: Session) -> Model {
 
 fn try_random_move(edit session: Session, edit model: Model, edit rng: random.Rng) {
   step = random_step(edit rng, model.crimes.size)
-  is_twist = rng.below(2) == 0
+  try_move(edit session, edit model, step, is_twist: rng.below(2) == 0)
+}
+
+fn try_move(edit session: Session, edit model: Model, step: Step, is_twist: Bool) {
   operands = step.people.map(person => session.game.serial.cast.characters[person].name)
     + step.numbers.map(number => "{number}")
   pages = if step.verb == "reveal" or step.verb == "wedding" { 2 } else { 1 }
@@ -164,6 +167,38 @@ test "moves are refused, the story grows and the ending reads as the model says"
     }
 
     expect story(edit session).starts_with(story_before)
+  }
+}
+
+// Returns what `facts` both says and denies, going only by the printed words.
+fn printed_contradictions(edit session: Session) -> List<Text> {
+  statements = session.respond("facts").lines.map(line => "{line.cut_text(" (ch.").0}")
+  statements.filter(statement => {
+    statement.contains(" was behind ")
+      and statements.has(statement.replace(" was behind ", " was not behind "))
+  })
+}
+
+test "when cases repeat, the printed facts agree and the printed chapters stay" (seed: u64) {
+  var session = Session(seed), rng = random.new(seed)
+  var model = backstory_model(session), story_before = ""
+  verb = mysteries[rng.below(mysteries.size)]
+  while session.ending() is none {
+    while session.game.pages_left() > 0 {
+      // Random moves seldom open five mysteries of a kind, so two chapters do nothing else.
+      if session.game.published.chapter <= 10 {
+        step = Step { verb, people: [rng.below(7)], numbers: [] }
+        try_move(edit session, edit model, step, is_twist: not model.contradicted(step).is_empty())
+      } else {
+        try_random_move(edit session, edit model, edit rng)
+      }
+    }
+
+    expect printed_contradictions(edit session) == []
+    story_now = story(edit session)
+    expect story_now.starts_with(story_before)
+    story_before = story_now
+    _ = session.respond("print")
   }
 }
 

@@ -1,3 +1,6 @@
+import ./cast { everyone }
+import ./editor { longest_run }
+import ./game { pages_per_chapter }
 import ./plot { Mystery }
 import ./stories { ada, alphabet_serial, barnaby, clara, open }
 
@@ -38,5 +41,41 @@ test "every blank in every template is filled" {
     _ = canon.write(:reveal(barnaby, [question]))
     expect not serial.question(question).contains("<")
     for scene in canon.scenes { expect not serial.scene(canon, scene).contains("<") }
+  }
+}
+
+// The first eight chapters have a scene each, and any later page can open a mystery.
+const most_crimes = 8 + (longest_run - 8) * pages_per_chapter
+
+test "no two crimes share a name or a question's wording, whoever their victims are" {
+  serial = Serial { ..alphabet_serial(), phrasing: u8(each(0..64)) }
+  var crime_called = Map<Text, (Mystery, Int)>()
+  for mystery in Mystery.all {
+    for nth in 0..most_crimes {
+      for victim in everyone() {
+        question = Question { number: 1, crime: Crime { mystery, nth, victim }, opened_in: 9 }
+        for words in [serial.label(question), serial.question(question)] {
+          expect crime_called.get_or_insert(words, (mystery, nth)) == (mystery, nth)
+        }
+      }
+    }
+  }
+}
+
+test "nobody confesses to a crime under another one's name" {
+  serial = alphabet_serial()
+  mystery = each(Mystery.all)
+  questions = List.filled_by(most_crimes, nth => Question {
+    number: nth + 1,
+    crime: Crime { mystery, nth, victim: ada },
+    opened_in: 9,
+  })
+
+  culprit = each(ada, barnaby)
+  for question in questions {
+    confession = serial.revelation(Canon(), 9, culprit, [question])
+    for other in questions {
+      if other != question { expect not confession.contains(serial.label(other)) }
+    }
   }
 }
