@@ -4,7 +4,9 @@ import ./plot { Mystery }
 
 pub data Case { label: Text, question: Text, opening: Text, clues: List<Text>, solution: Text }
 
-pub fn of(mystery: Mystery, index: Int) -> Case {
+// Returns the case for a crime that follows `nth` others of its kind. A serial takes the written
+// cases in turn, beginning at `start`, and then goes round them again.
+pub fn of(mystery: Mystery, nth: Size, start: Size) -> Case {
   cases = match mystery {
     :murder => murders
     :disappearance => disappearances
@@ -13,8 +15,31 @@ pub fn of(mystery: Mystery, index: Int) -> Case {
     :haunting => hauntings
   }
 
-  cases[index % cases.size]
+  case = cases[(start + nth) % cases.size]
+  earlier_uses = nth / cases.size
+  if earlier_uses == 0 { case } else { case.repeated(ordinals[earlier_uses]) }
 }
+
+// Rewords a case that the serial has used before, so that it reads as a new crime.
+fn Case.repeated(self, ordinal: Str) -> Case {
+  noun = @label.strip_prefix("the ") else panic("every label starts with \"the\"")
+  label = "the {ordinal} {noun}"
+  Case {
+    label,
+    question: "The {ordinal} {noun}: {@question}",
+    opening: "History repeats itself, in the affair of {label}. {@opening}",
+    clues: @clues,
+    // Some solutions name the crime, and "She was the Grey Nun" would confess to the first one.
+    solution: @solution.replace(@label, label),
+  }
+}
+
+// There are enough for a mystery on every page of the longest run, which prose.tests tries.
+const ordinals: List<Text> = [
+  "first", "second", "third", "fourth", "fifth", "sixth", "seventh", "eighth", "ninth", "tenth",
+  "eleventh", "twelfth", "thirteenth", "fourteenth", "fifteenth", "sixteenth", "seventeenth",
+  "eighteenth", "nineteenth", "twentieth",
+]
 
 // Returns the evidence for a clue that follows `earlier` others about the same crime.
 pub fn Case.evidence(self, earlier: Size) -> Text {

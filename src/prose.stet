@@ -186,7 +186,7 @@ pub fn Serial.names(self, people: [Person]) -> Text {
 }
 
 fn Serial.case(self, crime: Crime) -> Case {
-  cases.of(crime.mystery, crime.nth + (@phrasing >> Int(crime.mystery)))
+  cases.of(crime.mystery, crime.nth, start: @phrasing >> Int(crime.mystery))
 }
 
 fn Serial.about_victim(self, template: Str, crime: Crime) -> Text {
