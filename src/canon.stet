@@ -18,6 +18,13 @@ pub fn Scene.is_twist(self) -> Bool { not @overturns.is_empty() }
 pub fn Scene.opened(self) -> Question { @opens else panic("this kind of scene opens a question") }
 
 fn Scene.establishes(self) -> List<Fact> {
+  // Only a revelation puts guilt on record.
+  claim every fact in result {
+    if fact is :guilty(crime, _) {
+      @move is :reveal(_, questions) and any question in questions { question.crime == crime }
+    }
+  }
+
   match @move {
     :open(mystery, victim, witnesses) => {
       crime = @opened().crime
@@ -62,6 +69,23 @@ pub type Canon {
           and (scene.overturns.has(published) or scene.move.ends(published.fact)))
     }
   }
+  // Nobody is on record as both guilty and innocent of one crime.
+  claim every one in @facts {
+    every other in @facts {
+      if one.fact is :guilty(crime, person) { other.fact != :innocent(crime, person) }
+    }
+  }
+  // Only crimes that have happened are asked about or confessed to, so a new one has no culprit.
+  claim every scene in @scenes {
+    if scene.opens is some(question) { has_happened(question.crime, @scenes) }
+  }
+  claim every published in @facts {
+    if published.fact is :guilty(crime, _) { has_happened(crime, @scenes) }
+  }
+
+spec fn has_happened(crime: Crime, scenes: [Scene]) -> Bool {
+  crime.nth < scenes.count(scene => scene.move is :open(mystery, _, _) and mystery == crime.mystery)
+}
 
 pub spec fn continues(earlier: [Scene], later: [Scene]) -> Bool {
   earlier.size <= later.size and later[..earlier.size] == earlier
@@ -107,6 +131,10 @@ pub fn Canon.write(edit self, move: Move, is_twist: Bool = false) -> Scene {
   overturns = @facts.filter(published => move.contradicts(published.fact))
   if is_twist and overturns.is_empty() { fail Refusal.needless_twist }
   if not is_twist and not overturns.is_empty() { fail Refusal.contradicts(overturns) }
+
+  prove if move is :reveal(_, questions) {
+    every question in questions { has_happened(question.crime, @scenes) }
+  }
 
   opens = @question_raised_by(move)
   ends = @facts.filter(published => move.ends(published.fact) and not overturns.has(published))
