@@ -1,22 +1,31 @@
 # Notes
 
 ## Open questions about the spec
-- Is a clue on an earlier page of the same chapter "printed earlier"? We say no: a chapter goes to
-  press whole, so only the clues of earlier chapters earn credit.
-- Is a question whose answer a twist takes back "never answered"? We say no. The twist opens a new
-  question about the same crime, and the ending lists that one unless it's answered too.
-- Does play begin at chapter nine? We say yes. The first eight chapters are generated, and their
-  facts, clues and questions count like any others.
+- Does a solution such as "She was the Grey Nun" name its crime? We say yes, so a repeat's reads "She
+  was the second Grey Nun", and likewise for the violet letters, the parrot and the black coach.
+  Otherwise someone who was cleared of the first crime would seem to confess to it.
 
 ## Rules that must always hold
-1. What I've published never changes.
+1. What I've published never changes, and a printed chapter reads the same ever after.
 2. I can't contradict a published fact unless I ask for a twist.
 3. A twist always costs me the trust of every reader.
-4. A revelation earns credit only for clues that I printed in earlier chapters.
+4. A revelation earns credit only for clues that I printed in earlier chapters, and not for those on
+   an earlier page of its own.
 5. The ending lists every question that I opened and never answered, and no other.
 6. The editor never ends the run without warning, and never keeps it going forever.
+7. Two different crimes in one serial never share a name or a question's wording.
+8. `facts` never says that someone both was and was not behind the same thing.
 
 ## Other rules that a player would notice
+- Play begins at chapter nine. The first eight chapters are generated, and their facts, clues and
+  questions count like any others.
+- A twist that takes back an answer opens a new question, with the same crime's name and wording.
+  The ending lists the new one unless it's answered too.
+- Each kind of mystery has four written cases, which a serial uses in turn. The first eight chapters
+  count as uses, and an undone scene doesn't. A first use keeps its written words for good.
+- From a case's second use, whoever the victim is, its name has an ordinal wherever it's named: "the
+  second stolen racehorse". Its opening starts "History repeats itself, in the affair of the second
+  stolen racehorse.", and its question starts "The second stolen racehorse:".
 - A new mystery clears its victim and half of the others present, who are its witnesses. Undoing it
   and writing it again gives the same witnesses.
 - The dead and the missing can't appear without a twist, but clues and alibis may concern them.

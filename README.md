@@ -30,6 +30,8 @@ brings him back, and costs you your readers' trust.
   is on record as dead or as innocent of a crime confesses to it, and nobody on record as married
   marries again. Which facts each scene puts on record, and the other contradictions, are only
   tested.
+- Nobody is ever on record as both guilty and innocent of one crime. That different crimes have
+  different names in print, even when a written case is used again, is only tested.
 - Printing a chapter with a twist in it lowers the trust of every circle of readers.
 - An answer's credit is the number of clues, up to three, that earlier chapters pointed at that
   culprit for that question. A revelation with no such clues counts against you. Turning credit
@@ -43,5 +45,6 @@ brings him back, and costs you your readers' trust.
 ## What's only tested
 Reading commands, all of the printed words, readers' memory, patience and cheering, the choice of
 letters, and the game's balance, which six simple automatic writers check. Random playthroughs are
-compared with a plain model of the facts and questions. Indexes and arithmetic are checked at run
-time.
+compared with a plain model of the facts and questions. The names and questions of all the crimes
+that the longest run can hold are compared with each other. Indexes and arithmetic are checked at
+run time.
