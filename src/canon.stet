@@ -17,7 +17,28 @@ pub fn Scene.is_twist(self) -> Bool { not @overturns.is_empty() }
 
 pub fn Scene.opened(self) -> Question { @opens else panic("this kind of scene opens a question") }
 
+// Whether a reader of the scene would take it to state the fact. This checks `establishes`, so
+// neither may be written in terms of the other.
+pub spec fn Scene.states(self, fact: Fact) -> Bool {
+  match fact {
+    :dead(person) => @move is :open(:murder, victim, _) and victim == person
+    :missing(crime) => @move is :open(:disappearance, _, _) and @opens?.crime == crime
+    :married(one, other) => @move == :wedding(one, other)
+    :innocent(crime, person) => match @move {
+      :open(_, victim, witnesses) =>
+        @opens?.crime == crime and (person == victim or witnesses.has(person))
+      :alibi(question, suspect) => question.crime == crime and suspect == person
+      else => @move == :reopen(crime, person)
+    }
+    :guilty(crime, person) => @move is :reveal(culprit, questions)
+      and culprit == person
+      and any question in questions { question.crime == crime }
+  }
+}
+
 fn Scene.establishes(self) -> List<Fact> {
+  claim every fact: Fact { result.has(fact) == @states(fact) }
+
   // Only a revelation puts guilt on record.
   claim every fact in result {
     if fact is :guilty(crime, _) {
@@ -69,6 +90,12 @@ pub type Canon {
           and (scene.overturns.has(published) or scene.move.ends(published.fact)))
     }
   }
+  // Nothing is on record that no scene stated, and each fact cites the chapter that did.
+  claim every published in @facts {
+    any scene in @scenes {
+      scene.states(published.fact) and scene.chapter == published.chapter
+    }
+  }
   // Nobody is on record as both guilty and innocent of one crime.
   claim every one in @facts {
     every other in @facts {
@@ -104,6 +131,26 @@ pub fn Canon.write(edit self, move: Move, is_twist: Bool = false) -> Scene {
   claim if fails { identical(self, old self) }
   claim if succeeds {
     @scenes == old @scenes + [result] and result.move == move and result.chapter == @chapter
+  }
+
+  // All that the scene states goes on record.
+  claim if succeeds {
+    every fact: Fact {
+      if result.states(fact) { @facts.has(Published { fact, chapter: @chapter }) }
+    }
+  }
+
+  // A mystery asks about a new crime of that kind against that victim, and taking back a confession
+  // asks about the old one. Nothing else opens a question.
+  claim if succeeds {
+    match move {
+      :open(mystery, victim, _) => result.opens is some(question)
+        and question.crime.mystery == mystery
+        and question.crime.victim == victim
+        and every earlier in old @scenes { earlier.opens?.crime != question.crime }
+      :reopen(crime, _) => result.opens?.crime == crime
+      else => result.opens is none
+    }
   }
 
   // A move that makes sense is accepted if, and only if, it's a twist just when it has to be.
