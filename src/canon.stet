@@ -102,6 +102,24 @@ pub type Canon {
       if one.fact is :guilty(crime, person) { other.fact != :innocent(crime, person) }
     }
   }
+  // Nobody is dead and missing at once, or missing twice over.
+  claim every person: Person {
+    every one in @facts {
+      every other in @facts {
+        if one.fact.keeps_away(person) and other.fact.keeps_away(person) { one == other }
+      }
+    }
+  }
+  // Nobody has two marriages, or is married and dead.
+  claim every person: Person {
+    every one in @facts {
+      every other in @facts {
+        if one.fact.is_marriage_of(person) and one != other {
+          not other.fact.is_marriage_of(person) and other.fact != :dead(person)
+        }
+      }
+    }
+  }
   // Only crimes that have happened are asked about or confessed to, so a new one has no culprit.
   claim every scene in @scenes {
     if scene.opens is some(question) { has_happened(question.crime, @scenes) }
@@ -158,6 +176,35 @@ pub fn Canon.write(edit self, move: Move, is_twist: Bool = false) -> Scene {
     == ((old self).refusal(move) is none
       and is_twist == any published in old @facts { move.contradicts(published.fact) })
   claim if succeeds { result.is_twist() == is_twist }
+
+  // A twist overturns just the facts that it contradicts. Those leave the record, as do the facts
+  // that run out, unless the scene states them anew.
+  claim if succeeds {
+    every published: Published {
+      result.overturns.has(published)
+        == ((old @facts).has(published) and move.contradicts(published.fact))
+    }
+  }
+
+  claim if succeeds {
+    every published in @facts {
+      if move.contradicts(published.fact) or move.ends(published.fact) {
+        result.states(published.fact) and published.chapter == @chapter
+      }
+    }
+  }
+
+  // Without a twist, the dead and the missing take no part in any scene.
+  claim if succeeds and not is_twist {
+    match move {
+      :open(_, victim, witnesses) => (old self).is_present(victim)
+        and every witness in witnesses { (old self).is_present(witness) }
+      :reveal(culprit, _) => (old self).is_present(culprit)
+      :romance(one, other) | :quarrel(one, other) | :wedding(one, other) =>
+        (old self).is_present(one) and (old self).is_present(other)
+      :clue(_, _) | :alibi(_, _) | :reopen(_, _) => true  // These only speak of someone.
+    }
+  }
 
   // Without a twist, nobody confesses from the grave or in spite of an alibi, and nobody commits
   // bigamy.
@@ -225,10 +272,16 @@ fn Canon.question_raised_by(self, move: Move) -> Question? {
   Question { number: @questions().size + 1, crime, opened_in: @chapter }
 }
 
-pub fn Canon.holds(self, fact: Fact) -> Bool { @facts.any(published => published.fact == fact) }
+pub fn Canon.holds(self, fact: Fact) -> Bool {
+  claim result == any published in @facts { published.fact == fact }
+
+  @facts.any(published => published.fact == fact)
+}
 
 // Whether someone can appear in a scene without a twist.
 pub fn Canon.is_present(self, person: Person) -> Bool {
+  claim result == every published in @facts { not published.fact.keeps_away(person) }
+
   not @holds(:dead(person))
     and not @facts.any(published => published.fact is :missing(crime) and crime.victim == person)
 }

@@ -51,6 +51,14 @@ pub type Fact =
   | innocent(Crime, Person)
   | guilty(Crime, Person)
 
+pub spec fn Fact.keeps_away(self, person: Person) -> Bool {
+  self == :dead(person) or (self is :missing(crime) and crime.victim == person)
+}
+
+pub spec fn Fact.is_marriage_of(self, person: Person) -> Bool {
+  self is :married(one, other) and (person == one or person == other)
+}
+
 pub fn Move.answers(self, question: Question) -> Bool {
   self is :reveal(_, questions) and questions.has(question)
 }
@@ -74,6 +82,22 @@ pub fn Move.on_stage(self) -> List<Person> {
 }
 
 pub fn Move.contradicts(self, fact: Fact) -> Bool {
+  // The code goes fact by fact, and this says the same move by move.
+  claim result == match self {
+    :open(_, victim, witnesses) => fact.keeps_away(victim)
+      or any witness in witnesses { fact.keeps_away(witness) }
+    :clue(_, _) => false
+    :alibi(question, suspect) => fact == :guilty(question.crime, suspect)
+    :reveal(culprit, questions) => fact.keeps_away(culprit)
+      or any question in questions { fact == :innocent(question.crime, culprit) }
+    :reopen(crime, accused) => fact == :guilty(crime, accused)
+    :romance(one, other) | :quarrel(one, other) => fact.keeps_away(one) or fact.keeps_away(other)
+    :wedding(one, other) => fact.keeps_away(one)
+      or fact.keeps_away(other)
+      or fact.is_marriage_of(one)
+      or fact.is_marriage_of(other)
+  }
+
   match fact {
     :dead(person) => @on_stage().has(person)
     :missing(crime) => @on_stage().has(crime.victim)
@@ -93,6 +117,14 @@ fn Move.clears(self, crime: Crime, person: Person) -> Bool {
 
 // Whether the fact runs out on its own terms with this move, which is no contradiction.
 pub fn Move.ends(self, fact: Fact) -> Bool {
+  // Only two facts run out: a marriage at the murder of either spouse, and a disappearance at its
+  // answer.
+  claim result == match self {
+    :open(:murder, victim, _) => fact.is_marriage_of(victim)
+    :reveal(_, questions) => any question in questions { fact == :missing(question.crime) }
+    else => false
+  }
+
   match fact {
     :missing(crime) =>
       self is :reveal(_, questions) and questions.any(question => question.crime == crime)
