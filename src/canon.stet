@@ -120,6 +120,12 @@ pub type Canon {
       }
     }
   }
+  // Questions are numbered 1, 2, 3 and so on, in the order they were opened.
+  claim every at, question in questions_in(@scenes) { question.number == at + 1 }
+  // A question cites the chapter that opened it.
+  claim every scene in @scenes {
+    if scene.opens is some(question) { question.opened_in == scene.chapter }
+  }
   // Only crimes that have happened are asked about or confessed to, so a new one has no culprit.
   claim every scene in @scenes {
     if scene.opens is some(question) { has_happened(question.crime, @scenes) }
@@ -127,6 +133,8 @@ pub type Canon {
   claim every published in @facts {
     if published.fact is :guilty(crime, _) { has_happened(crime, @scenes) }
   }
+
+spec fn questions_in(scenes: [Scene]) -> [Question] { scenes.filter_map(scene => scene.opens) }
 
 spec fn has_happened(crime: Crime, scenes: [Scene]) -> Bool {
   crime.nth < scenes.count(scene => scene.move is :open(mystery, _, _) and mystery == crime.mystery)
@@ -299,7 +307,16 @@ pub fn Canon.scenes_of(self, chapter: Int) -> List<Scene> {
   @scenes.filter(scene => scene.chapter == chapter)
 }
 
-pub fn Canon.questions(self) -> List<Question> { @scenes.filter_map(scene => scene.opens) }
+pub fn Canon.questions(self) -> List<Question> {
+  // The number that a player types or reads can mean only one question.
+  claim every one in result {
+    every other in result {
+      if one.number == other.number { one == other }
+    }
+  }
+
+  @scenes.filter_map(scene => scene.opens)
+}
 
 pub fn Canon.unanswered(self) -> List<Question> {
   // These are exactly the questions that some scene opened and no scene answered.
@@ -309,6 +326,11 @@ pub fn Canon.unanswered(self) -> List<Question> {
         and not (any scene in @scenes {
           scene.move is :reveal(_, answered) and answered.has(question)
         }))
+  }
+
+  // They're in order, and no number comes twice.
+  claim every later in 0..result.size {
+    every earlier in 0..later { result[earlier].number < result[later].number }
   }
 
   @questions().filter(question => not @scenes.any(scene => scene.move.answers(question)))
