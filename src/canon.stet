@@ -148,6 +148,29 @@ pub spec fn Canon.has_new_twist(self) -> Bool {
   any scene in @scenes { scene.chapter == @chapter and scene.is_twist() }
 }
 
+// This checks `refusal`, so neither may be written in terms of the other.
+pub spec fn Canon.makes_sense(self, move: Move) -> Bool {
+  match move {
+    :open(_, victim, witnesses) => (witnesses + [victim]).all_distinct(person => person)
+    :clue(question, _) => awaits_answer(question, @scenes)
+    :alibi(question, suspect) =>
+      awaits_answer(question, @scenes) and not @holds(:innocent(question.crime, suspect))
+    :reveal(_, questions) => questions.size > 0
+      and questions.all_distinct(question => question)
+      and every question in questions { awaits_answer(question, @scenes) }
+    :reopen(crime, accused) => @holds(:guilty(crime, accused))
+    :romance(one, other) | :quarrel(one, other) | :wedding(one, other) => one != other
+  }
+}
+
+// Whether some scene opened the question, and no scene answered it.
+pub spec fn awaits_answer(question: Question, scenes: [Scene]) -> Bool {
+  (any scene in scenes { scene.opens == question })
+    and not (any scene in scenes {
+      scene.move is :reveal(_, answered) and answered.has(question)
+    })
+}
+
 pub fn Canon.new() -> Canon { Canon {} }
 
 pub fn Canon.end_chapter(edit self) { @chapter += 1 }
@@ -181,7 +204,7 @@ pub fn Canon.write(edit self, move: Move, is_twist: Bool = false) -> Scene {
 
   // A move that makes sense is accepted if, and only if, it's a twist just when it has to be.
   claim succeeds
-    == ((old self).refusal(move) is none
+    == ((old self).makes_sense(move)
       and is_twist == any published in old @facts { move.contradicts(published.fact) })
   claim if succeeds { result.is_twist() == is_twist }
 
@@ -249,6 +272,8 @@ pub fn Canon.write(edit self, move: Move, is_twist: Bool = false) -> Scene {
 
 // Says why a move makes no sense at this point in the story.
 fn Canon.refusal(self, move: Move) -> Refusal? {
+  claim (result is none) == @makes_sense(move)
+
   on_stage = move.on_stage()
   if Set.of(on_stage).size < on_stage.size { return :same_person }
   match move {
@@ -319,14 +344,7 @@ pub fn Canon.questions(self) -> List<Question> {
 }
 
 pub fn Canon.unanswered(self) -> List<Question> {
-  // These are exactly the questions that some scene opened and no scene answered.
-  claim every question: Question {
-    result.has(question)
-      == ((any scene in @scenes { scene.opens == question })
-        and not (any scene in @scenes {
-          scene.move is :reveal(_, answered) and answered.has(question)
-        }))
-  }
+  claim every question: Question { result.has(question) == awaits_answer(question, @scenes) }
 
   // They're in order, and no number comes twice.
   claim every later in 0..result.size {
