@@ -102,6 +102,14 @@ pub type Canon {
       if one.fact is :guilty(crime, person) { other.fact != :innocent(crime, person) }
     }
   }
+  // A crime has one culprit at most.
+  claim every one in @facts {
+    every other in @facts {
+      if one.fact is :guilty(crime, _) and other.fact is :guilty(same, _) and same == crime {
+        one == other
+      }
+    }
+  }
   // Nobody is dead and missing at once, or missing twice over.
   claim every person: Person {
     every one in @facts {
@@ -125,6 +133,23 @@ pub type Canon {
   // A question cites the chapter that opened it.
   claim every scene in @scenes {
     if scene.opens is some(question) { question.opened_in == scene.chapter }
+  }
+  // No open question asks what another asks, or what the facts already tell.
+  claim every one: Question {
+    every other: Question {
+      if awaits_answer(one, @scenes)
+          and awaits_answer(other, @scenes)
+          and one.crime == other.crime {
+        one == other
+      }
+    }
+  }
+  claim every question: Question {
+    every published in @facts {
+      if awaits_answer(question, @scenes) and published.fact is :guilty(crime, _) {
+        crime != question.crime
+      }
+    }
   }
   // Only crimes that have happened are asked about or confessed to, so a new one has no culprit.
   claim every scene in @scenes {
