@@ -81,6 +81,12 @@ pub type Canon {
 }
   // Nothing that has been written is changed or removed.
   claim every method { continues(old @scenes, @scenes) }
+  // Nothing is added to a chapter that has ended, or to one that hasn't begun.
+  claim every method {
+    @chapter >= old @chapter
+      and every scene in @scenes[(old @scenes).size..] { scene.chapter >= old @chapter }
+  }
+  claim every scene in @scenes { scene.chapter <= @chapter }
   // A fact stands until a new scene overturns it or brings it to its natural end.
   claim every method {
     every published in old @facts {
@@ -167,6 +173,13 @@ spec fn has_happened(crime: Crime, scenes: [Scene]) -> Bool {
 
 pub spec fn continues(earlier: [Scene], later: [Scene]) -> Bool {
   earlier.size <= later.size and later[..earlier.size] == earlier
+}
+
+// How many pages a chapter fills. This checks the table of kinds, so it doesn't use it.
+pub spec fn Canon.pages_in(self, chapter: Int) -> Int {
+  @scenes
+    .filter(scene => scene.chapter == chapter)
+    .sum(scene => if scene.move is :reveal(_, _) | :wedding(_, _) { 2 } else { 1 })
 }
 
 pub spec fn Canon.has_new_twist(self) -> Bool {

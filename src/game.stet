@@ -28,6 +28,14 @@ pub type Game {
   claim every draft in @drafts {
     continues(@published.scenes, draft.scenes) and draft.chapter == @published.chapter
   }
+  // No chapter has more than three pages, in print or in draft, and no printed one is empty.
+  claim every chapter in 1..@published.chapter { 1 <= @published.pages_in(chapter) <= 3 }
+  claim every draft in @drafts { 1 <= draft.pages_in(draft.chapter) <= 3 }
+  // The published story has only ended chapters, and a draft adds only to this week's.
+  claim every scene in @published.scenes { scene.chapter < @published.chapter }
+  claim every draft in @drafts {
+    every scene in draft.scenes[@published.scenes.size..] { scene.chapter == draft.chapter }
+  }
   // Nothing that the player does, undoing included, changes a published scene.
   claim every method { continues((old @published).scenes, @published.scenes) }
 
@@ -57,6 +65,8 @@ pub fn Game.manuscript(self) -> read Canon { @drafts.last() else @published }
 pub fn Game.draft(self) -> List<Scene> { @manuscript().scenes_of(@published.chapter) }
 
 pub fn Game.pages_left(self) -> Int {
+  claim result == 3 - @manuscript().pages_in(@published.chapter)
+
   pages_per_chapter - @draft().sum(scene => scene.move.kind().pages)
 }
 
@@ -67,6 +77,13 @@ pub fn Game.write(edit self, move: Move, is_twist: Bool = false) -> Scene {
     result.is_twist() == is_twist
       and @manuscript().scenes == (old self).manuscript().scenes + [result]
   }
+
+  // A move that the story allows is accepted if, and only if, it fits.
+  claim succeeds
+    == ((old self).manuscript().makes_sense(move)
+      and is_twist
+        == (any published in (old self).manuscript().facts { move.contradicts(published.fact) })
+      and (old self).pages_left() >= if move is :reveal(_, _) | :wedding(_, _) { 2 } else { 1 })
 
   claim if succeeds and not is_twist {
     every published in (old self).manuscript().facts { not move.contradicts(published.fact) }

@@ -15,6 +15,8 @@ pub fn mystery(canon: Canon, seed: u64, kind: Mystery, victim: Person) -> Move {
 
 // Returns the first eight chapters, which leave three questions, two clues and a courtship.
 pub fn backstory(seed: u64, edit rng: random.Rng) -> Canon {
+  claim result.chapter == 9 and has_short_chapters(result)
+
   [lover, beloved, rival, bystander] =
     rng.sample(everyone(), 4) else panic("the cast has four people")
   [first, second] = rng.sample([Mystery.theft, Mystery.blackmail, Mystery.haunting], 2)
@@ -41,7 +43,16 @@ fn any_clue(canon: Canon, question: Question, edit rng: random.Rng) -> Move {
   )
 }
 
+// Whether every chapter has ended, with a page or two.
+pub spec fn has_short_chapters(canon: Canon) -> Bool {
+  (every scene in canon.scenes { scene.chapter < canon.chapter })
+    and every chapter in 1..canon.chapter { 1 <= canon.pages_in(chapter) <= 2 }
+}
+
 fn publish(edit canon: Canon, move: Move) -> Scene {
+  claim canon.chapter == (old canon).chapter + 1
+  claim if has_short_chapters(old canon) { has_short_chapters(canon) }
+
   scene = canon.write(move) catch _ { panic("the backstory never contradicts itself") }
   canon.end_chapter()
   scene
