@@ -38,6 +38,15 @@ pub type Game {
   }
   // Nothing that the player does, undoing included, changes a published scene.
   claim every method { continues((old @published).scenes, @published.scenes) }
+  // Only printing a chapter moves the money, the readers, the editor or the published facts.
+  claim every method {
+    if @published.chapter == (old @published).chapter {
+      identical(self, Game { ..old self, drafts: @drafts })
+    }
+  }
+  // Each circle is counted once, and none buys fewer than no copies.
+  claim @readership.map(readers => readers.circle) == Circle.all
+  claim every readers in @readership { readers.copies >= 0 }
 
 pub fn Game.new(seed: u64) -> Game {
   var rng = random.new(seed)
@@ -52,6 +61,11 @@ pub fn Game.circulation(self) -> Int { @readership.sum(readers => readers.copies
 
 // Returns how the run has ended, or none while there's a chapter to write.
 pub fn Game.ending(self) -> Ending? {
+  // A run ends after its last chapter or at an eviction, and is finished if it's both.
+  claim (result == :completed) == (@published.chapter > @editor.last_chapter)
+  claim (result is none)
+    == (@published.chapter <= @editor.last_chapter and @purse.standing is not :evicted)
+
   // However the editor stretches the run, there's never a chapter 31.
   claim if @published.chapter > 30 { result is not none }
 
@@ -100,6 +114,7 @@ pub fn Game.undo(edit self) { _ = @drafts.pop() else fail DeskError.blank_draft 
 
 // Publishes the draft, and ends the week.
 pub fn Game.print(edit self) -> Issue {
+  claim fails == ((old self).pages_left() == 3)
   claim if fails { identical(self, old self) }
   claim if succeeds {
     @published.scenes == (old self).manuscript().scenes
@@ -110,6 +125,18 @@ pub fn Game.print(edit self) -> Issue {
   claim if succeeds { @published.facts == (old self).manuscript().facts }
   claim if succeeds and result.memo is none { @editor.last_chapter == (old @editor).last_chapter }
 
+  // The purse moves by the fee for this week's sales, less the rent. So no week costs more than the
+  // rent, and it takes two weeks running in debt to be evicted.
+  claim if succeeds {
+    @purse.shillings
+      == (old @purse).shillings + @readership.sum(readers => readers.copies) / 100 - 45
+  }
+
+  claim @purse.shillings >= (old @purse).shillings - 45
+  claim if succeeds {
+    (@purse.standing is :evicted) == (@purse.shillings < 0 and (old @purse).shillings < 0)
+  }
+
   // A twist costs the trust of every circle of readers.
   claim @readership.size == (old @readership).size
   claim if succeeds and (old self).manuscript().has_new_twist() {
@@ -119,6 +146,10 @@ pub fn Game.print(edit self) -> Issue {
   if @drafts.is_empty() { fail DeskError.blank_draft }
   var manuscript = copy @manuscript()
   chapter = manuscript.chapter
+
+  // The draft adds no page to an earlier chapter.
+  prove every earlier in 1..chapter { manuscript.pages_in(earlier) == @published.pages_in(earlier) }
+
   is_finale = chapter == @editor.last_chapter
   reactions = @readership.map(readers => readers.read(manuscript, is_finale))
   manuscript.end_chapter()
