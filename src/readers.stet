@@ -146,6 +146,22 @@ fn courtship_before(canon: Canon, wedding: Scene, one: Person, other: Person) ->
   canon.scenes.count(scene => scene.chapter < wedding.chapter and romances.has(scene.move))
 }
 
+pub spec fn earlier_clues(canon: Canon, chapter: Int, culprit: Person, question: Question) -> Int {
+  canon.scenes.count(scene => scene.chapter < chapter and scene.move == :clue(question, culprit))
+}
+
+// Whether an answer pleases a circle: it was clued, and they still remember the question.
+spec fn Circle.enjoys(
+  self,
+  canon: Canon,
+  chapter: Int,
+  culprit: Person,
+  question: Question,
+) -> Bool {
+  earlier_clues(canon, chapter, culprit, question) > 0
+    and @stance(canon, question, chapter - 1) is not :forgotten
+}
+
 fn Circle.judge_revelation(
   self,
   canon: Canon,
@@ -160,6 +176,34 @@ fn Circle.judge_revelation(
     }
   } {
     every feeling in result { feeling.points < 0 and feeling.topic.trust < 0 }
+  }
+
+  // Each answer is judged by its own clues, so one that was clued can't carry one that wasn't.
+  claim result.size >= questions.size
+  claim every at, question in questions {
+    feeling = result[at]
+    clues = earlier_clues(canon, chapter, culprit, question)
+    feeling.subject == :thread(question)
+      and if @enjoys(canon, chapter, culprit, question) {
+        feeling.topic is :fair
+          and feeling.points == min(clues, 3) * @payoff
+          and feeling.points > 0
+          and feeling.topic.trust > 0
+      } else if clues == 0 {
+        feeling.topic is :unfair and feeling.points < 0 and feeling.topic.trust < 0
+      } else {
+        feeling.topic is :forgot and feeling.points <= 0 and feeling.topic.trust == 0
+      }
+  }
+
+  // They cheer once if they enjoy two answers or more, by ten points for each after the first.
+  spec enjoyed = questions.count(question => @enjoys(canon, chapter, culprit, question))
+  claim if enjoyed >= 2 {
+    result[questions.size..] is [cheer]
+      and cheer.topic is :cheer
+      and cheer.points == 10 * (enjoyed - 1)
+  } else {
+    result.size == questions.size
   }
 
   var feelings = questions.map(question => @judge_answer(canon, chapter, culprit, question))
