@@ -137,6 +137,17 @@ pub fn Game.print(edit self) -> Issue {
     (@purse.standing is :evicted) == (@purse.shillings < 0 and (old @purse).shillings < 0)
   }
 
+  // Each circle reads the chapter that goes to press, and what it makes of that lasts.
+  claim if succeeds {
+    every at, readers in old @readership {
+      reaction = readers.read(
+        (old self).manuscript(),
+        (old @published).chapter == (old @editor).last_chapter,
+      )
+      result.reactions.get(at) == reaction and @readership.get(at) == reaction.after
+    }
+  }
+
   // A twist costs the trust of every circle of readers.
   claim @readership.size == (old @readership).size
   claim if succeeds and (old self).manuscript().has_new_twist() {

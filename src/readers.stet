@@ -93,6 +93,14 @@ pub type Subject = thread(Question) | people(List<Person>) | fact(Published) | s
 pub data Feeling { topic: Topic, subject: Subject, points: Int }
 
 fn Circle.feelings_about(self, canon: Canon, scene: Scene) -> List<Feeling> {
+  claim if scene.move is :reveal(culprit, questions) {
+    result == @judge_revelation(canon, scene.chapter, culprit, questions)
+  } else {
+    every feeling in result { feeling.topic is not :fair | :cheer }
+  }
+
+  claim if any feeling in result { feeling.topic.trust > 0 } { is_clued_revelation(canon, scene) }
+
   points = taste(self, scene.move.kind()) / (1 + recent_repeats(canon, scene))
   match scene.move {
     :open(_, _, _) | :reopen(_, _) => {
@@ -148,6 +156,11 @@ fn courtship_before(canon: Canon, wedding: Scene, one: Person, other: Person) ->
 
 pub spec fn earlier_clues(canon: Canon, chapter: Int, culprit: Person, question: Question) -> Int {
   canon.scenes.count(scene => scene.chapter < chapter and scene.move == :clue(question, culprit))
+}
+
+spec fn is_clued_revelation(canon: Canon, scene: Scene) -> Bool {
+  scene.move is :reveal(culprit, questions)
+    and any question in questions { earlier_clues(canon, scene.chapter, culprit, question) > 0 }
 }
 
 // Whether an answer pleases a circle: it was clued, and they still remember the question.
@@ -237,6 +250,8 @@ fn Circle.judge_answer(
 
 // Returns the feelings about the questions that the latest chapter leaves open.
 fn Circle.suspense(self, canon: Canon, is_finale: Bool) -> List<Feeling> {
+  claim every feeling in result { feeling.topic is :hooked | :impatient | :bored | :abandoned }
+
   var hooks = List<Feeling>(), complaints = List<Feeling>()
   for question in reverse canon.unanswered() {
     subject = Subject.thread(question)
@@ -266,6 +281,30 @@ pub fn Readers.read(self, canon: Canon, is_finale: Bool = false) -> Reaction {
   claim result.before == self and result.after.circle == @circle and result.after.copies >= 0
   claim if canon.has_new_twist() { result.after.trust < @trust }
 
+  // Each overturned fact costs its full price, whatever else the chapter holds.
+  spec latest = canon.scenes.filter(scene => scene.chapter == canon.chapter)
+  claim if canon.has_new_twist() {
+    result.after.trust <= @trust - latest.sum(scene => scene.overturns.size) * @circle.twist_cost
+  }
+
+  // Each scene of the chapter is felt once, and nothing else counts as a fair answer or a cheer.
+  spec felt = latest.flat_map(scene => @circle.feelings_about(canon, scene))
+  claim felt.is_prefix_of(result.feelings)
+    and every feeling in result.feelings[felt.size..] { feeling.topic is not :fair | :cheer }
+
+  // Only an answer with a clue in an earlier chapter wins trust.
+  claim if result.after.trust > @trust {
+    any scene in latest { is_clued_revelation(canon, scene) }
+  }
+
+  // All of their feelings count toward trust and sales.
+  claim if not canon.has_new_twist() {
+    result.after.trust == @trust + result.feelings.sum(feeling => feeling.topic.trust)
+  }
+
+  claim result.after.copies
+    == copies_sold(@copies, result.feelings.sum(feeling => feeling.points), result.after.trust)
+
   scenes = canon.scenes_of(canon.chapter)
   overturned = scenes.flat_map(scene => scene.overturns)
   feelings = scenes.flat_map(scene => @circle.feelings_about(canon, scene))
@@ -275,6 +314,20 @@ pub fn Readers.read(self, canon: Canon, is_finale: Bool = false) -> Reaction {
       points: 6 - @circle.twist_cost,
     })
     + @circle.suspense(canon, is_finale)
+
+  prove identical(scenes, latest)
+  prove overturned.size == latest.sum(scene => scene.overturns.size)
+  prove every feeling in felt {
+    if feeling.topic.trust > 0 {
+      any scene in latest { is_clued_revelation(canon, scene) }
+    }
+  }
+
+  prove every feeling in feelings {
+    if feeling.topic.trust > 0 {
+      any scene in latest { is_clued_revelation(canon, scene) }
+    }
+  }
 
   // Nothing else in a chapter can make up for a twist.
   earned = feelings.sum(feeling => feeling.topic.trust)
@@ -292,4 +345,21 @@ pub fn Readers.read(self, canon: Canon, is_finale: Bool = false) -> Reaction {
 // An eighth of the readers drift away each week, and a chapter has to win their places back.
 fn copies_sold(last_week: Int, points: Int, trust: Int) -> Int {
   max(last_week - last_week / 8 + 12 * points + 3 * (trust - neutral_trust), 0)
+}
+
+// A better chapter, or more trust, sells more copies, unless it still sells none.
+pub proof fn pleasing_pays(
+  last_week: Int,
+  points: Int,
+  trust: Int,
+  more_points: Int,
+  more_trust: Int,
+) {
+  require more_points >= points and more_trust >= trust
+  require more_points > points or more_trust > trust
+
+  claim if copies_sold(last_week, more_points, more_trust) returns better
+      and copies_sold(last_week, points, trust) returns worse {
+    better > worse or (better == 0 and worse == 0)
+  }
 }
