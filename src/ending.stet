@@ -1,10 +1,16 @@
 // The last page: how the run ended, what the critics thought, and what was never answered.
 import ./canon { Canon }
 import ./game { Ending, Game }
-import ./readers { credit }
-import ./sheet { Sheet }
+import ./plot { Question }
+import ./prose { Serial }
+import ./readers { credit, earlier_clues }
+import ./sheet { Sheet, paragraph, ruled }
+
+const nothing_unanswered: Text = "  Nothing. Every question has its answer."
 
 pub fn show_ending(edit sheet: Sheet, game: Game, ending: Ending) {
+  claim sheet.ends_with(never_answered(game))
+
   canon = game.published
   unanswered = canon.unanswered()
   opened = canon.questions().size
@@ -29,17 +35,40 @@ pub fn show_ending(edit sheet: Sheet, game: Game, ending: Ending) {
     ["Twists", "{twists}"],
   ])
 
-  sheet.heading("Never answered")
-  if unanswered.is_empty() {
-    sheet.say("Nothing. Every question has its answer.", lead: "  ")
-  }
+  sheet.gap()
+  sheet.add(never_answered(game))
+}
 
-  for question in unanswered {
-    sheet.say("{game.serial.question(question)} (ch. {question.opened_in})", lead: "  ")
-  }
+// Returns the ending's last lines.
+pub fn never_answered(game: Game) -> List<Text> {
+  // Below the heading is an entry for each question that the published story leaves open.
+  spec questions = game.published.unanswered()
+  claim result
+    == [ruled("Never answered")]
+      + if questions.is_empty() {
+        [nothing_unanswered]
+      } else {
+        questions.flat_map(question => entry(game.serial, question))
+      }
+
+  unanswered = game.published.unanswered()
+  var lines: List<Text> = [ruled("Never answered")]
+  if unanswered.is_empty() { lines.push(nothing_unanswered) }
+  for question in unanswered { lines += entry(game.serial, question) }
+  lines
+}
+
+fn entry(serial: Serial, question: Question) -> List<Text> {
+  paragraph("{serial.question(question)} (ch. {question.opened_in})", lead: "  ")
 }
 
 fn fair_answers(canon: Canon) -> Int {
+  claim result == canon.scenes.sum(scene => match scene.move {
+    :reveal(culprit, questions) =>
+      questions.count(question => earlier_clues(canon, scene.chapter, culprit, question) > 0)
+    else => 0
+  })
+
   canon.scenes.sum(scene => {
     :reveal(culprit, questions) = scene.move else return 0
     questions.count(question => credit(canon, question, culprit, scene.chapter) > 0)

@@ -15,3 +15,11 @@ test "the ending goes by what was published, and not by the draft" {
   _ = game.print()
   expect listed_numbers(game) == [1, 3, 4]
 }
+
+test "each entry gives its question's number, words and chapter" {
+  expect never_answered(Game(1))[1..] == [
+    "  #1 Who sent Judith half a photograph? (ch. 4)",
+    "  #2 Who stole Digby's racehorse? (ch. 6)",
+    "  #3 Who carried Rosamund off the snowy lawn? (ch. 8)",
+  ]
+}

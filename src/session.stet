@@ -2,7 +2,7 @@
 import ./canon { Refusal }
 import ./commands { Action, Mistake }
 import ./desk
-import ./ending { show_ending }
+import ./ending { never_answered, show_ending }
 import ./game { DeskError, Ending, Game, pages_per_chapter }
 import ./letters { Postbag }
 import ./magazine
@@ -14,10 +14,14 @@ pub type Session { pub readonly game: Game, postbag: Postbag = Postbag(), has_qu
 pub fn Session.new(seed: u64) -> Session { Session { game: Game(seed) } }
 
 pub fn Session.ending(self) -> Ending? {
+  claim (result is none) == (not @has_quit and @game.ending() is none)
+
   if @has_quit { :walked_out } else { @game.ending() }
 }
 
 pub fn Session.welcome(self) -> Sheet {
+  claim if @ending() is not none { result.ends_with(never_answered(@game)) }
+
   var sheet = Sheet()
   sheet.banner("THE WEEKLY SERIAL (seed {@game.seed})")
   sheet.gap()
@@ -42,6 +46,8 @@ pub fn Session.welcome(self) -> Sheet {
 
 pub fn Session.respond(edit self, line: Str) -> Sheet {
   require @ending() is none
+  proved require @ending() is none
+  claim if @ending() is not none { result.ends_with(never_answered(@game)) }
 
   var sheet = Sheet()
   if not line.is_blank() {

@@ -6,19 +6,32 @@ const width = 78
 
 pub type Sheet { pub readonly lines: List<Text> = [] }
 
+pub spec fn Sheet.ends_with(self, last: [Text]) -> Bool {
+  last.size <= @lines.size and @lines[@lines.size - last.size..] == last
+}
+
 pub fn Sheet.new() -> Sheet { Sheet {} }
 
 pub fn Sheet.gap(edit self) { @lines.push("") }
 
 pub fn Sheet.banner(edit self, title: Str) { @lines += ["", "== {title} ".pad_end(width, '=')] }
 
-pub fn Sheet.heading(edit self, title: Str) { @lines += ["", "-- {title} ".pad_end(width, '-')] }
+pub fn Sheet.heading(edit self, title: Str) { @lines += ["", ruled(title)] }
+
+pub fn ruled(title: Str) -> Text { "-- {title} ".pad_end(width, '-') }
+
+pub fn Sheet.add(edit self, take lines: List<Text>) { @lines += lines }
+
+pub fn Sheet.say(edit self, text: Str, lead: Str = "") { @add(paragraph(text, lead)) }
 
 // Wraps a paragraph. Its later lines are indented to clear the `lead`.
-pub fn Sheet.say(edit self, text: Str, lead: Str = "") {
-  for at, row in wrapping.at_spaces(text, F64(width - lead.size), word => F64(word.size)) {
-    @lines.push(if at == 0 { lead + row } else { " ".repeat(lead.size) + row })
+pub fn paragraph(text: Str, lead: Str) -> List<Text> {
+  var rows = wrapping.at_spaces(text, F64(width - lead.size), word => F64(word.size))
+  for at, edit row in rows {
+    row = if at == 0 { lead + row } else { " ".repeat(lead.size) + row }
   }
+
+  rows
 }
 
 pub fn Sheet.columns(edit self, rows: [List<Text>], alignments: [Align] = []) {
@@ -29,4 +42,10 @@ test "a paragraph wraps under its lead" {
   var sheet = Sheet()
   sheet.say("{"a".repeat(73)} b c", lead: "1. ")
   expect sheet.lines == ["1. {"a".repeat(73)} b", "   c"]
+}
+
+test "wrapping keeps every word, in order" (lengths: List<u8>, indent: u8) {
+  words = lengths.map(length => "{length}".pad_end(length % 90, 'x'))
+  lines = paragraph(words.join(" "), lead: " ".repeat(indent % 20))
+  expect lines.flat_map(line => line.words().map(word => "{word}")) == words
 }
