@@ -86,7 +86,7 @@ pub type Canon {
     @chapter >= old @chapter
       and every scene in @scenes[(old @scenes).size..] { scene.chapter >= old @chapter }
   }
-  claim every scene in @scenes { scene.chapter <= @chapter }
+  claim every at, scene in @scenes { scene.position == at and scene.chapter <= @chapter }
   // A fact stands until a new scene overturns it or brings it to its natural end.
   claim every method {
     every published in old @facts {

@@ -37,7 +37,7 @@ pub type Game {
     every scene in draft.scenes[@published.scenes.size..] { scene.chapter == draft.chapter }
   }
   // Nothing that the player does, undoing included, changes a published scene.
-  claim every method { continues((old @published).scenes, @published.scenes) }
+  claim every method { @carries_on_from(old self) }
   // Only printing a chapter moves the money, the readers, the editor or the published facts.
   claim every method {
     if @published.chapter == (old @published).chapter {
@@ -47,6 +47,16 @@ pub type Game {
   // Each circle is counted once, and none buys fewer than no copies.
   claim @readership.map(readers => readers.circle) == Circle.all
   claim every readers in @readership { readers.copies >= 0 }
+
+// Whether this is the same serial, with the same chapters in print and perhaps some more.
+pub spec fn Game.carries_on_from(self, earlier: Game) -> Bool {
+  @serial == earlier.serial
+    and continues(earlier.published.scenes, @published.scenes)
+    and @published.chapter >= earlier.published.chapter
+    and every added in @published.scenes[earlier.published.scenes.size..] {
+      added.chapter >= earlier.published.chapter
+    }
+}
 
 pub fn Game.new(seed: u64) -> Game {
   var rng = random.new(seed)

@@ -1,6 +1,6 @@
 // Puts scenes, questions and facts into words.
 import random
-import ./canon { Canon, Published, Scene }
+import ./canon { Canon, Published, Scene, continues }
 import ./cases { Case }
 import ./cast { Cast, Person }
 import ./plot { Crime, Fact, Question }
@@ -84,6 +84,59 @@ pub fn Serial.scene(self, canon: Canon, scene: Scene) -> Text {
   sentences.join(" ")
 }
 
+// Whatever is written later, a scene's summary keeps its words.
+pub proof fn reads_the_same_ever_after(serial: Serial, earlier: Canon, later: Canon, scene: Scene) {
+  require earlier.scenes.has(scene) and continues(earlier.scenes, later.scenes)
+  require every added in later.scenes[earlier.scenes.size..] { added.chapter >= scene.chapter }
+
+  claim if serial.scene(earlier, scene) returns first and serial.scene(later, scene) returns again {
+    again == first
+  }
+
+  if scene.move is :reveal(culprit, questions) {
+    revelation_reads_the_same(serial, earlier, later, scene.chapter, culprit, questions)
+  }
+}
+
+proof fn revelation_reads_the_same(
+  serial: Serial,
+  earlier: Canon,
+  later: Canon,
+  chapter: Int,
+  culprit: Person,
+  questions: [Question],
+) {
+  require continues(earlier.scenes, later.scenes)
+  require every added in later.scenes[earlier.scenes.size..] { added.chapter >= chapter }
+
+  claim if serial.revelation(earlier, chapter, culprit, questions) returns first
+      and serial.revelation(later, chapter, culprit, questions) returns again {
+    again == first
+  }
+
+  prove later.scenes == earlier.scenes + later.scenes[earlier.scenes.size..]
+  prove every question in questions {
+    later.fair_clues(question, culprit, chapter) == earlier.fair_clues(question, culprit, chapter)
+  }
+
+  prove every clue in earlier.scenes {
+    later.scenes[..clue.position] == earlier.scenes[..clue.position]
+  }
+
+  prove every clue in earlier.scenes {
+    if serial.exhibit(earlier, clue) returns first and serial.exhibit(later, clue) returns again {
+      again == first
+    }
+  }
+
+  prove every question in questions {
+    if serial.answer(earlier, chapter, culprit, question) returns first
+        and serial.answer(later, chapter, culprit, question) returns again {
+      again == first
+    }
+  }
+}
+
 // Takes the templates in turn, so that each is used before any is repeated.
 fn Serial.stock_scene(
   self,
@@ -112,25 +165,28 @@ fn Serial.revelation(
   questions: [Question],
 ) -> Text {
   character = @cast.characters[culprit]
-  var text = "{character.name} {character.surname}, the {character.role}, is unmasked!"
-  for question in questions {
-    solution = if question.crime.victim == culprit {
-      "<culprit> staged the whole affair of {@label(question)}."
-    } else {
-      @about_victim(@case(question.crime).solution, question.crime)
-    }
+  answers = questions.map(question => @answer(canon, chapter, culprit, question))
+  text =
+    "{character.name} {character.surname}, the {character.role}, is unmasked! {answers.join(" ")}"
+  "{text} \"{character.motive}\" {character.gender.subject} cries.".replace(".\" ", ",\" ")
+}
 
-    text.add(
-      " " + solution.replace("<culprit>", if character.gender is :woman { "She" } else { "He" })
-    )
-    exhibits = canon.fair_clues(question, culprit, chapter)
-      .map(clue => "{@evidence(canon, clue)} (ch. {clue.chapter})")
-    text.add(
-      if exhibits.is_empty() { " No proof is offered." } else { " The proof: {listed(exhibits)}." }
-    )
+// Tells how the culprit did it, and cites the clues.
+fn Serial.answer(self, canon: Canon, chapter: Int, culprit: Person, question: Question) -> Text {
+  solution = if question.crime.victim == culprit {
+    "<culprit> staged the whole affair of {@label(question)}."
+  } else {
+    @about_victim(@case(question.crime).solution, question.crime)
   }
 
-  "{text} \"{character.motive}\" {character.gender.subject} cries.".replace(".\" ", ",\" ")
+  pronoun = if @cast.characters[culprit].gender is :woman { "She" } else { "He" }
+  exhibits = canon.fair_clues(question, culprit, chapter).map(clue => @exhibit(canon, clue))
+  solution.replace("<culprit>", pronoun)
+    + if exhibits.is_empty() { " No proof is offered." } else { " The proof: {listed(exhibits)}." }
+}
+
+fn Serial.exhibit(self, canon: Canon, clue: Scene) -> Text {
+  "{@evidence(canon, clue)} (ch. {clue.chapter})"
 }
 
 fn Serial.evidence(self, canon: Canon, clue: Scene) -> Text {

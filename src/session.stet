@@ -10,6 +10,8 @@ import ./prose { Serial, listed }
 import ./sheet { Sheet }
 
 pub type Session { pub readonly game: Game, postbag: Postbag = Postbag(), has_quit: Bool = false }
+  // No line that's typed swaps the game for one with another past.
+  claim every method { @game.carries_on_from(old @game) }
 
 pub fn Session.new(seed: u64) -> Session { Session { game: Game(seed) } }
 
