@@ -28,6 +28,11 @@ pub type Game {
   claim every draft in @drafts {
     continues(@published.scenes, draft.scenes) and draft.chapter == @published.chapter
   }
+  // Each draft is the one before it, and one more scene.
+  claim every at, draft in @drafts {
+    draft.scenes.size == @published.scenes.size + at + 1
+      and (at == 0 or continues(@drafts[at - 1].scenes, draft.scenes))
+  }
   // No chapter has more than three pages, in print or in draft, and no printed one is empty.
   claim every chapter in 1..@published.chapter { 1 <= @published.pages_in(chapter) <= 3 }
   claim every draft in @drafts { 1 <= draft.pages_in(draft.chapter) <= 3 }
@@ -99,6 +104,8 @@ pub fn Game.write(edit self, move: Move, is_twist: Bool = false) -> Scene {
   claim if fails { identical(self, old self) }
   claim if succeeds {
     result.is_twist() == is_twist
+      and result.move == move
+      and result.chapter == @published.chapter
       and @manuscript().scenes == (old self).manuscript().scenes + [result]
   }
 
@@ -120,7 +127,16 @@ pub fn Game.write(edit self, move: Move, is_twist: Bool = false) -> Scene {
   scene
 }
 
-pub fn Game.undo(edit self) { _ = @drafts.pop() else fail DeskError.blank_draft }
+pub fn Game.undo(edit self) {
+  // It strikes out the draft's last scene, and no other.
+  claim fails == ((old self).pages_left() == 3)
+  claim if succeeds {
+    continues(@manuscript().scenes, (old self).manuscript().scenes)
+      and @manuscript().scenes.size == (old self).manuscript().scenes.size - 1
+  }
+
+  _ = @drafts.pop() else fail DeskError.blank_draft
+}
 
 // Publishes the draft, and ends the week.
 pub fn Game.print(edit self) -> Issue {
@@ -129,11 +145,20 @@ pub fn Game.print(edit self) -> Issue {
   claim if succeeds {
     @published.scenes == (old self).manuscript().scenes
       and @published.chapter == (old @published).chapter + 1
+      and result.chapter == (old @published).chapter
   }
 
   // The facts go to press with the scenes, and the editor's memo reaches the writer.
   claim if succeeds { @published.facts == (old self).manuscript().facts }
   claim if succeeds and result.memo is none { @editor.last_chapter == (old @editor).last_chapter }
+  claim if succeeds and result.memo is some(memo) {
+    memo.was == (old @editor).last_chapter
+      and memo.now == @editor.last_chapter
+      and memo.now >= result.chapter + 2
+  }
+
+  // Nobody finds out afterward that the chapter they've just written was the last.
+  claim if succeeds and @ending() == :completed { result.chapter >= (old @editor).last_chapter }
 
   // The purse moves by the fee for this week's sales, less the rent. So no week costs more than the
   // rent, and it takes two weeks running in debt to be evicted.
