@@ -19,3 +19,26 @@ test "rising sales tend to lengthen a run, and falling sales to shorten it" {
   expect rising.sum(memo => memo.now - memo.was) > 0 and rising.any(memo => memo.now < memo.was)
   expect falling.sum(memo => memo.now - memo.was) < 0 and falling.any(memo => memo.now > memo.was)
 }
+
+test "the editor looks every two to four weeks, and one time in three goes against the sales" {
+  runs = List.filled_by(900, seed => memos_of(seed, 10))
+
+  // A first look always changes the run. The margin is three standard deviations.
+  expect (runs.count(memos => memos[0].now < memos[0].was) - 300).abs() <= 42
+
+  var gaps = Set<Int>()
+  for seed in 0..100 {
+    var editor = Editor(4000, random.new(seed))
+    expect editor.review(10, 4100) is none and editor.review(11, 4100) is not none
+    gaps.add(editor.next_review - 11)
+  }
+
+  expect gaps.keys().sorted() == [2, 3, 4]
+}
+
+test "sales are compared with those at the editor's last look" (seed: Int) {
+  var editor = Editor(4000, random.new(seed))
+  _ = editor.review(11, 6000)
+  expect editor.review(editor.next_review, 5000)?.reason is none
+    | some(:selling_badly | :gap_to_fill)
+}

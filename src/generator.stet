@@ -66,3 +66,22 @@ test "every story reaches chapter nine with three questions that can be fairly a
   expect canon.chapter == 9 and canon.unanswered().size == 3
   expect canon.unanswered().all(question => canon.suspects(question.crime).size >= 2)
 }
+
+test "half of the others present are witnesses, and stalling doesn't change who" (
+  seed: u64,
+  victim: Person,
+  kind: Mystery,
+) {
+  var rng = random.new(seed)
+  var canon = backstory(seed, edit rng)
+  others = everyone().filter(person => person != victim and canon.is_present(person))
+  move = mystery(canon, seed, kind, victim)
+  expect move is :open(_, _, witnesses)
+    and witnesses.size == others.size / 2
+    and witnesses.all(witness => others.has(witness))
+
+  for _ in 0..4 {
+    _ = publish(edit canon, :quarrel(others[0], others[1]))
+    expect mystery(canon, seed, kind, victim) == move
+  }
+}

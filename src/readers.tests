@@ -79,3 +79,44 @@ test "a fifth question at once is a muddle" {
   for _ in 0..5 { _ = open(edit canon, :theft, ada) }
   expect topics(each(Circle.all), canon)[3..5] == [:sensation, :muddled]
 }
+
+test "memory and patience last just as many weeks as `readers` says" {
+  circle = each(Circle.all)
+  mystery = each(Mystery.all)
+  var canon = Canon()
+  question = open(edit canon, mystery, ada)
+  memory = circle.memory + (if is_favourite(circle, mystery) { 2 } else { 0 })
+  expect circle.stance(canon, question, 1 + memory) is not :forgotten
+  expect circle.stance(canon, question, 2 + memory) is :forgotten
+
+  for _ in 0..=circle.patience {
+    canon.end_chapter()
+    _ = canon.write(:clue(question, clara))
+  }
+
+  expect circle.stance(canon, question, 1 + circle.patience) is :hooked
+  expect circle.stance(canon, question, 2 + circle.patience) is :impatient
+}
+
+// Writes a scene, and returns how much the romantics enjoy it.
+fn romantic_points(edit canon: Canon, move: Move) -> Int {
+  scene = canon.write(move)
+  Circle.romantics.feelings_about(canon, scene).sum(feeling => feeling.points)
+}
+
+test "a kind of scene pleases less if it's in this chapter or the last already" {
+  var canon = Canon()
+  expect romantic_points(edit canon, :romance(ada, barnaby)) == 8
+  (chapters_later, points) = each((0, 4), (1, 4), (2, 8))
+  for _ in 0..chapters_later { canon.end_chapter() }
+  expect romantic_points(edit canon, :romance(barnaby, clara)) == points
+}
+
+test "a wedding pays for up to three of the couple's romances" {
+  var canon = Canon()
+  (romances, points) = each((0, -3), (1, 12), (2, 24), (3, 36), (4, 36))
+  _ = canon.write(:romance(barnaby, clara))
+  for _ in 0..romances { _ = canon.write(:romance(ada, barnaby)) }
+  canon.end_chapter()
+  expect romantic_points(edit canon, :wedding(ada, barnaby)) == points
+}
