@@ -202,6 +202,25 @@ test "when cases repeat, the printed facts agree and the printed chapters stay" 
   }
 }
 
+// Most of these careers end in eviction, so test/run.sh plays one to its last chapter.
+test "the run changes only as the printed memos say" (seed: u64) {
+  var session = Session(seed), rng = random.new(seed)
+  var model = backstory_model(session), chapter = 9, last_chapter = 20
+  while session.ending() is none {
+    while session.game.pages_left() > 0 { try_random_move(edit session, edit model, edit rng) }
+    place = if chapter == last_chapter { ", THE LAST" } else { " of {last_chapter}" }
+    expect session.respond("").lines.has("[Chapter {chapter}{place}: full, so `print` or `undo`]")
+
+    issue = session.respond("print").lines.map(line => line.trim()).join(" ")
+    expect issue.contains("concludes with chapter {chapter}.") == (chapter == last_chapter)
+    if issue.cut_text("You now end at chapter ").1 is some(rest) {
+      last_chapter = rest.cut(',').0.to_int() else panic("the memo names no chapter")
+    }
+
+    chapter += 1
+  }
+}
+
 test "any line gets a reply" (line: Text) {
   var session = Session(1)
   expect not session.respond(line).lines.is_empty()

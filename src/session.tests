@@ -102,3 +102,52 @@ test "the ending lists each repeat under its own name" {
     "#12 The third Grey Nun: Who is the Grey Nun that haunts Digby? (ch. 11)",
   ]))
 }
+
+test "`facts` words each kind of fact, and includes the draft's" {
+  facts = last_reply([
+    "reveal Georgiana 1",
+    "murder Ambrose",
+    "print",
+    "wedding Digby Judith",
+    "alibi 2 Judith",
+    "facts",
+  ])
+  expect facts.contains(each([
+    "Rosamund is missing (ch. 8)",
+    "Georgiana was behind the torn photograph (ch. 9)",
+    "Ambrose is dead (ch. 9)",
+    "Digby and Judith are married (ch. 10)",
+    "Judith was not behind the stolen racehorse (ch. 10)",
+  ]))
+}
+
+test "the ending counts the questions, answers and twists that were printed" {
+  ending = last_reply([
+    "reveal Georgiana 1",
+    "murder Ambrose",
+    "print",
+    "reveal Judith 2",
+    "twist quarrel Ambrose Digby",
+    "print",
+    "twist reopen 1",
+    "quit",
+  ])
+  expect ending.contains("4 opened, 2 answered, 1 of them fairly Twists       1 ")
+}
+
+test "a writer in debt is warned a week before the eviction" {
+  var session = Session(1), issues = List<Text>()
+  while session.ending() is none {
+    _ = session.respond("clue 1 Digby")
+    issue = reply(edit session, "print")
+    balance = session.game.purse.shillings
+    expect issue.contains(
+      if balance < 0 { "You owe {-balance}s." } else { "You have {balance}s. left." }
+    )
+    issues.push(issue)
+  }
+
+  expect issues.find_where(issue => issue.contains("THE LANDLADY GIVES YOU ONE WEEK"))
+    == issues.size - 2
+  expect issues[issues.size - 1].contains("no longer a table to write on")
+}

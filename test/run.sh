@@ -10,10 +10,18 @@ awk 'length > 80 { print "too wide: " $0; exit 1 }' out
 head -c 10000000 /dev/zero | tr '\0' x | "$PROGRAM" > out
 grep -q "That isn't a command" out
 
+# Input that can't be read is an error, and not a walk-out.
+status=0
+"$PROGRAM" < . > out 2> errors || status=$?
+test "$status" = 1
+grep -q '^serial: ' errors
+
 # A whole career, with a cut from the editor, after a hundred thousand changes of mind.
 awk 'BEGIN { for (i = 0; i < 100000; i++) print "murder Flora\nundo" }' > moves
 cat "$(dirname "$0")/career.txt" >> moves
-"$PROGRAM" --seed 4 < moves | tail -n 20 > out
+"$PROGRAM" --seed 4 < moves | tail -n 100 > last
+grep -q 'Chapter 16, THE LAST' last
+tail -n 20 last > out
 grep -q 'concludes with chapter 16' out
 grep -q '5 opened, 5 answered, 5 of them fairly' out
 grep -q 'Every question has its answer' out
