@@ -317,12 +317,8 @@ pub fn Readers.read(self, canon: Canon, is_finale: Bool = false) -> Reaction {
 
   prove identical(scenes, latest)
   prove overturned.size == latest.sum(scene => scene.overturns.size)
-  prove every feeling in felt {
-    if feeling.topic.trust > 0 {
-      any scene in latest { is_clued_revelation(canon, scene) }
-    }
-  }
 
+  // Trust can rise only if some feeling adds to it.
   prove every feeling in feelings {
     if feeling.topic.trust > 0 {
       any scene in latest { is_clued_revelation(canon, scene) }
