@@ -371,6 +371,10 @@ pub fn Canon.scenes_of(self, chapter: Int) -> List<Scene> {
 }
 
 pub fn Canon.questions(self) -> List<Question> {
+  claim every question: Question {
+    result.has(question) == any scene in @scenes { scene.opens == question }
+  }
+
   // The number that a player types or reads can mean only one question.
   claim every one in result {
     every other in result {
