@@ -24,27 +24,61 @@ Ambrose is now dead in print, so `quarrel Ambrose Digby` is refused. `twist quar
 brings him back, and costs you your readers' trust.
 
 ## What's proved
-- No move, undo or later chapter changes a published scene. A fact stands until a twist overturns it
-  or it runs out, as a marriage does at a death.
-- A move that contradicts a standing fact is refused unless it's a twist. In particular, nobody who
-  is on record as dead or as innocent of a crime confesses to it, and nobody on record as married
-  marries again. Which facts each scene puts on record, and the other contradictions, are only
-  tested.
-- Nobody is ever on record as both guilty and innocent of one crime. That different crimes have
-  different names in print, even when a written case is used again, is only tested.
-- Printing a chapter with a twist in it lowers the trust of every circle of readers.
-- An answer's credit is the number of clues, up to three, that earlier chapters pointed at that
-  culprit for that question. A revelation with no such clues counts against you. Turning credit
-  into sales is only tested.
-- The list of unanswered questions has exactly those that were opened and never answered. That the
-  ending prints this list is only tested.
-- Each change to the run comes with a memo and leaves at least two chapters to write, and every run
-  counts as over by the end of chapter 30. That the program then stops is only tested.
-- You're evicted if, and only if, you end two weeks running in debt.
+The proofs start from a move, a `print` or an `undo`. Getting there from a typed line is only tested.
+
+**The story**
+- No move, undo or later chapter changes a published scene, or adds one to a printed chapter. A
+  scene's summary keeps its words whatever is written later. That `story` shows those summaries is
+  only tested.
+- A printed chapter has one to three pages, of which a revelation or a wedding takes two. A move is
+  accepted if, and only if, it fits, makes sense, and is a twist just when it has to be. `undo`
+  takes back the draft's last scene and no other.
+
+**The facts**
+- A scene puts on record all that it states, and nothing else: a death, a disappearance, a marriage,
+  a confession, or the innocence of a victim, a witness or someone who is cleared.
+- A move that contradicts a standing fact is refused unless it's a twist. Those are the moves in
+  which the dead or the missing take part, the married marry, the cleared confess or the guilty are
+  cleared, and no others.
+- A fact stands until a twist contradicts it or it runs out. Only two run out: a marriage at the
+  murder of either spouse, and a disappearance at its answer.
+- Nobody is ever on record as both guilty and innocent of one crime, as both dead and missing, as
+  both dead and married, or as in two marriages. No crime has two culprits. That different crimes
+  have different names in print, even when a written case is used again, is only tested.
+
+**The readers**
+- Printing a chapter with a twist in it lowers the trust of every circle of readers, by at least
+  that circle's price for each fact overturned.
+- Each answer in a revelation earns credit for the clues, up to three, that earlier chapters pointed
+  at that culprit for that question. One with no such clue counts against you, even beside a fair
+  one, and one that a circle has forgotten earns nothing from it. Which questions a circle remembers
+  is only tested.
+- A circle cheers if, and only if, one revelation has two or more answers that earn its credit.
+- Trust rises only in a chapter that gives an answer with an earlier clue. Every reward and penalty
+  counts toward sales, and a better total or more trust sells more copies, unless it still sells
+  none. What scenes other than revelations are worth is only tested.
+
+**The money and the run**
+- The purse moves only when a chapter is printed, by a shilling for each full hundred copies sold
+  that week, less 45 in rent. You're evicted if, and only if, you end two weeks running in debt.
+- Each change to the run comes with a memo and leaves at least two chapters to write. That the memo
+  is shown is only tested.
+- Every run is over by the end of chapter 30, and no line is obeyed once it's over.
+
+**The ending**
+- Questions are numbered from 1 in the order they're opened, and no two share a number.
+- The last lines of a game that's played to its end, or quit, are an entry for each question that
+  the published story opened and never answered: each once, in order, and no others. An entry's
+  words, and their wrapping, are only tested.
 
 ## What's only tested
-Reading commands, all of the printed words, readers' memory, patience and cheering, the choice of
-letters, and the game's balance, which six simple automatic writers check. Random playthroughs are
-compared with a plain model of the facts and questions. The names and questions of all the crimes
-that the longest run can hold are compared with each other. Indexes and arithmetic are checked at
-run time.
+Besides what's named above: the printed words and figures, readers' patience and suspense, the
+choice of witnesses and letters, when and why the editor changes the run, and the game's balance,
+which six simple automatic writers check. Random playthroughs are compared with a plain model of the
+facts and questions. The names and questions of all the crimes that the longest run can hold are
+compared with each other.
+
+## What's checked at run time
+Indexes, arithmetic, and a few assumptions such as that the first eight chapters don't contradict
+themselves. If one failed, the program would stop with a panic, and the proofs say nothing of that
+turn.
