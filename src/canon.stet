@@ -402,7 +402,9 @@ pub fn Canon.is_open(self, question: Question) -> Bool { @unanswered().has(quest
 pub fn Canon.fair_clues(self, question: Question, culprit: Person, chapter: Int) -> List<Scene> {
   claim every scene: Scene {
     result.has(scene)
-      == (@scenes.has(scene) and scene.chapter < chapter and scene.move == :clue(question, culprit))
+      == (@scenes.has(scene)
+        and scene.chapter < chapter
+        and scene.move.incriminates(question.crime, culprit))
   }
 
   @scenes.filter(scene => scene.chapter < chapter and scene.move == :clue(question, culprit))

@@ -59,6 +59,12 @@ pub spec fn Fact.is_marriage_of(self, person: Person) -> Bool {
   self is :married(one, other) and (person == one or person == other)
 }
 
+// Whether a reader would take the move for a clue that `person` committed the crime. A printed clue
+// names its crime, and not its question's number. This checks `Canon.fair_clues`.
+pub spec fn Move.incriminates(self, crime: Crime, person: Person) -> Bool {
+  self is :clue(question, suspect) and question.crime == crime and suspect == person
+}
+
 pub fn Move.answers(self, question: Question) -> Bool {
   self is :reveal(_, questions) and questions.has(question)
 }

@@ -62,10 +62,7 @@ fn exposes_red_herring(canon: Canon, scene: Scene) -> Bool {
 
 // Returns what it's worth to name `culprit` as the answer to a question in `chapter`.
 pub fn credit(canon: Canon, question: Question, culprit: Person, chapter: Int) -> Int {
-  claim result == min(
-    3,
-    canon.scenes.count(scene => scene.chapter < chapter and scene.move == :clue(question, culprit)),
-  )
+  claim result == min(3, earlier_clues(canon, chapter, culprit, question))
 
   min(canon.fair_clues(question, culprit, chapter).size, max_credit)
 }
@@ -155,7 +152,9 @@ fn courtship_before(canon: Canon, wedding: Scene, one: Person, other: Person) ->
 }
 
 pub spec fn earlier_clues(canon: Canon, chapter: Int, culprit: Person, question: Question) -> Int {
-  canon.scenes.count(scene => scene.chapter < chapter and scene.move == :clue(question, culprit))
+  canon.scenes.count(
+    scene => scene.chapter < chapter and scene.move.incriminates(question.crime, culprit)
+  )
 }
 
 spec fn is_clued_revelation(canon: Canon, scene: Scene) -> Bool {
@@ -185,7 +184,7 @@ fn Circle.judge_revelation(
   // If no earlier chapter pointed at the culprit, a revelation wins neither readers nor trust.
   claim if every question in questions {
     every scene in canon.scenes {
-      scene.chapter >= chapter or scene.move != :clue(question, culprit)
+      scene.chapter >= chapter or not scene.move.incriminates(question.crime, culprit)
     }
   } {
     every feeling in result { feeling.points < 0 and feeling.topic.trust < 0 }
