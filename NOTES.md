@@ -20,7 +20,8 @@
 - Play begins at chapter nine. The first eight chapters are generated, and their facts, clues and
   questions count like any others.
 - A twist that takes back an answer opens a new question, with the same crime's name and wording.
-  The ending lists the new one unless it's answered too.
+  The crime's earlier clues and alibis still count. The ending lists the new question unless it's
+  answered too.
 - Each kind of mystery has four written cases, which a serial uses in turn. The first eight chapters
   count as uses, and an undone scene doesn't. A first use keeps its written words for good.
 - From a case's second use, whoever the victim is, its name has an ordinal wherever it's named: "the

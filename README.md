@@ -50,9 +50,9 @@ The proofs start from a move, a `print` or an `undo`. Getting there from a typed
 - Printing a chapter with a twist in it lowers the trust of every circle of readers, by at least
   that circle's price for each fact overturned.
 - Each answer in a revelation earns credit for the clues, up to three, that earlier chapters pointed
-  at that culprit for that question. One with no such clue counts against you, even beside a fair
-  one, and one that a circle has forgotten earns nothing from it. Which questions a circle remembers
-  is only tested.
+  at that culprit for that crime, even if its case has been reopened since. One with no such clue
+  counts against you, even beside a fair one, and one that a circle has forgotten earns nothing from
+  it. Which questions a circle remembers is only tested.
 - A circle cheers if, and only if, one revelation has two or more answers that earn its credit.
 - Trust rises only in a chapter that gives an answer with an earlier clue. Every reward and penalty
   counts toward sales, and a better total or more trust sells more copies, unless it still sells

@@ -398,14 +398,19 @@ pub fn Canon.unanswered(self) -> List<Question> {
 
 pub fn Canon.is_open(self, question: Question) -> Bool { @unanswered().has(question) }
 
-// Returns the clues that earn credit if `culprit` is revealed as the answer in `chapter`.
-pub fn Canon.fair_clues(self, question: Question, culprit: Person, chapter: Int) -> List<Scene> {
+// Returns the clues that earn credit if `culprit` confesses to the crime in `chapter`.
+pub fn Canon.fair_clues(self, crime: Crime, culprit: Person, chapter: Int) -> List<Scene> {
   claim every scene: Scene {
     result.has(scene)
       == (@scenes.has(scene)
         and scene.chapter < chapter
-        and scene.move.incriminates(question.crime, culprit))
+        and scene.move.incriminates(crime, culprit))
   }
 
-  @scenes.filter(scene => scene.chapter < chapter and scene.move == :clue(question, culprit))
+  @scenes.filter(
+    scene => scene.chapter < chapter
+      and scene.move is :clue(question, suspect)
+      and question.crime == crime
+      and suspect == culprit
+  )
 }

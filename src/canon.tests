@@ -13,7 +13,7 @@ test "one revelation answers several questions, and leaves the others open" {
   expect canon.unanswered() == [ghost]
 }
 
-test "a clue is fair if it's in an earlier chapter, and names that question and that culprit" {
+test "a clue is fair if it's in an earlier chapter, and names that crime and that culprit" {
   var canon = Canon()
   theft = open(edit canon, :theft, ada)
   ghost = open(edit canon, :haunting, ada)
@@ -22,8 +22,8 @@ test "a clue is fair if it's in an earlier chapter, and names that question and 
   _ = canon.write(:clue(ghost, barnaby))
   canon.end_chapter()
   _ = canon.write(:clue(theft, barnaby))
-  expect canon.fair_clues(theft, barnaby, 1).is_empty()
-  expect canon.fair_clues(theft, barnaby, 2) == [fair]
+  expect canon.fair_clues(theft.crime, barnaby, 1).is_empty()
+  expect canon.fair_clues(theft.crime, barnaby, 2) == [fair]
 }
 
 test "moves that make no sense are refused" {

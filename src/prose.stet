@@ -116,7 +116,8 @@ proof fn revelation_reads_the_same(
 
   // No later scene is a clue from before this chapter.
   prove every question in questions {
-    later.fair_clues(question, culprit, chapter) == earlier.fair_clues(question, culprit, chapter)
+    later.fair_clues(question.crime, culprit, chapter)
+      == earlier.fair_clues(question.crime, culprit, chapter)
   }
 
   prove every question in questions {
@@ -170,7 +171,7 @@ fn Serial.answer(self, canon: Canon, chapter: Int, culprit: Person, question: Qu
   }
 
   pronoun = if @cast.characters[culprit].gender is :woman { "She" } else { "He" }
-  exhibits = canon.fair_clues(question, culprit, chapter).map(clue => @exhibit(canon, clue))
+  exhibits = canon.fair_clues(question.crime, culprit, chapter).map(clue => @exhibit(canon, clue))
   solution.replace("<culprit>", pronoun)
     + if exhibits.is_empty() { " No proof is offered." } else { " The proof: {listed(exhibits)}." }
 }

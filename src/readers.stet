@@ -64,7 +64,7 @@ fn exposes_red_herring(canon: Canon, scene: Scene) -> Bool {
 pub fn credit(canon: Canon, question: Question, culprit: Person, chapter: Int) -> Int {
   claim result == min(3, earlier_clues(canon, chapter, culprit, question))
 
-  min(canon.fair_clues(question, culprit, chapter).size, max_credit)
+  min(canon.fair_clues(question.crime, culprit, chapter).size, max_credit)
 }
 
 pub table Topic | summary: Str              | trust: Int {
