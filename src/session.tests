@@ -159,3 +159,10 @@ test "a printed clue still counts once its case has been reopened" {
   expect issue.contains("trust 42  +2 ")
   expect last_reply(moves).contains("Could be: Digby*, Edmund.")
 }
+
+test "someone who was carried off can be behind a crime in her absence only by a twist" {
+  moves: List<Str> = ["murder Ambrose", "print", "reveal Georgiana 3", "print"]
+  expect last_reply(moves + ["reveal Rosamund 4"])
+    .starts_with("! You have written that Rosamund was not behind the body in the lake (ch. 10).")
+  expect last_reply(moves + ["twist reveal Rosamund 4"]).starts_with("Draft: A TWIST!")
+}
