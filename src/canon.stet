@@ -171,6 +171,27 @@ spec fn has_happened(crime: Crime, scenes: [Scene]) -> Bool {
   crime.nth < scenes.count(scene => scene.move is :open(mystery, _, _) and mystery == crime.mystery)
 }
 
+// Whether the story tells of both crimes, in this order.
+spec fn happened_in_order(earlier: Crime, later: Crime, scenes: [Scene]) -> Bool {
+  any first in scenes {
+    any second in scenes {
+      first.position < second.position
+        and first.move is :open(_, _, _)
+        and first.opens?.crime == earlier
+        and second.move is :open(_, _, _)
+        and second.opens?.crime == later
+    }
+  }
+}
+
+// Whether the move brings the crime's victim home, by unmasking someone else as the abductor.
+spec fn Canon.is_rescue(self, move: Move, abduction: Crime) -> Bool {
+  @holds(:missing(abduction))
+    and move is :reveal(culprit, questions)
+    and culprit != abduction.victim
+    and any question in questions { question.crime == abduction }
+}
+
 pub spec fn continues(earlier: [Scene], later: [Scene]) -> Bool {
   earlier.size <= later.size and later[..earlier.size] == earlier
 }
@@ -286,6 +307,17 @@ pub fn Canon.write(edit self, move: Move, is_twist: Bool = false) -> Scene {
     every published in old @facts {
       if published.fact is :married(first, second) {
         one != first and one != second and other != first and other != second
+      }
+    }
+  }
+
+  // Whoever is rescued is innocent of each crime that was done while they were gone.
+  claim if succeeds {
+    every abduction: Crime {
+      every crime: Crime {
+        if (old self).is_rescue(move, abduction) and happened_in_order(abduction, crime, old @scenes) {
+          @holds(:innocent(crime, abduction.victim))
+        }
       }
     }
   }

@@ -67,6 +67,13 @@ fn Model.apply(edit self, step: Step, witnesses: [Int]) {
 
     if step.verb == "reveal" {
       @open.retain(other => other != number)
+      for person in 0..7 {
+        if not @facts.has("missing {person} #{crime}.") { continue }
+        for later in @crimes.filter(other => other > crime) {
+          @facts.push_unique("innocent {person} #{later}.")
+        }
+      }
+
       @facts.retain(fact => not (fact.starts_with("missing") and fact.ends_with("#{crime}.")))
       @facts.push("guilty #{crime}. {step.people[0]}")
     }
