@@ -30,9 +30,10 @@
 - A new mystery clears its victim and half of the others present, who are its witnesses. Undoing it
   and writing it again gives the same witnesses.
 - The dead and the missing can't appear without a twist, but clues and alibis may concern them.
-  Having been away is no alibi, and a culprit who has confessed stays in the cast.
-- The missing come home when their disappearance is answered. A marriage ends at a murder, and stays
-  ended if a twist brings the victim back.
+  A culprit who has confessed stays in the cast.
+- The missing come home when their disappearance is answered, and are cleared of every crime that
+  was done while they were gone. Someone whom a twist brings back has no such alibi.
+- A marriage ends at a murder, and stays ended if a twist brings the victim back.
 - Scenes in the draft bind the later pages of the same draft, but only printed ones count in the
   ending.
 - `twist` is refused on a move that contradicts nothing. It costs trust for each fact overturned,

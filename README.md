@@ -42,6 +42,8 @@ The proofs start from a move, a `print` or an `undo`. Getting there from a typed
   cleared, and no others.
 - A fact stands until a twist contradicts it or it runs out. Only two run out: a marriage at the
   murder of either spouse, and a disappearance at its answer.
+- Someone who is brought home by their abductor's unmasking is cleared of the crimes that were done
+  while they were gone, and of no others.
 - Nobody is ever on record as both guilty and innocent of one crime, as both dead and missing, as
   both dead and married, or as in two marriages. No crime has two culprits. That different crimes
   have different names in print, even when a written case is used again, is only tested.

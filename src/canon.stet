@@ -4,18 +4,26 @@ import ./plot { Crime, Fact, Move, Question }
 
 pub data Published { fact: Fact, chapter: Int }
 
+// Says that someone was being held away when a crime was done.
+pub data Absence { crime: Crime, person: Person }
+
 pub data Scene {
   position: Size,  // How many scenes come before it.
   chapter: Int,
   move: Move,
   opens: Question?,
   overturns: List<Published>,
-  ends: List<Published>,  // The facts that ran out on their own terms.
+  ends: List<Published>,    // The facts that ran out on their own terms.
+  absences: List<Absence>,  // Those that it newly clears someone by, as it brings them home.
 }
 
 pub fn Scene.is_twist(self) -> Bool { not @overturns.is_empty() }
 
 pub fn Scene.opened(self) -> Question { @opens else panic("this kind of scene opens a question") }
+
+fn Scene.new_crime(self) -> Crime? {
+  if @move is :open(_, _, _) { @opens?.crime } else { none }
+}
 
 // Whether a reader of the scene would take it to state the fact. This checks `establishes`, so
 // neither may be written in terms of the other.
@@ -28,6 +36,7 @@ pub spec fn Scene.states(self, fact: Fact) -> Bool {
       :open(_, victim, witnesses) =>
         @opens?.crime == crime and (person == victim or witnesses.has(person))
       :alibi(question, suspect) => question.crime == crime and suspect == person
+      :reveal(_, _) => @absences.has(Absence { crime, person })
       else => @move == :reopen(crime, person)
     }
     :guilty(crime, person) => @move is :reveal(culprit, questions)
@@ -58,6 +67,7 @@ fn Scene.establishes(self) -> List<Fact> {
     }
     :alibi(question, suspect) => [:innocent(question.crime, suspect)]
     :reveal(culprit, questions) => questions.map(question => Fact.guilty(question.crime, culprit))
+      + @absences.map(absence => Fact.innocent(absence.crime, absence.person))
     :reopen(crime, accused) => [:innocent(crime, accused)]
     :wedding(one, other) => [:married(one, other)]
     :clue(_, _) | :romance(_, _) | :quarrel(_, _) => []
@@ -121,6 +131,16 @@ pub type Canon {
     every one in @facts {
       every other in @facts {
         if one.fact.keeps_away(person) and other.fact.keeps_away(person) { one == other }
+      }
+    }
+  }
+  // Nobody who is missing has confessed to a crime that was done since they were taken.
+  claim every one in @facts {
+    every other in @facts {
+      if one.fact is :missing(abduction)
+          and other.fact is :guilty(crime, person)
+          and person == abduction.victim {
+        not happened_in_order(abduction, crime, @scenes)
       }
     }
   }
@@ -315,9 +335,22 @@ pub fn Canon.write(edit self, move: Move, is_twist: Bool = false) -> Scene {
   claim if succeeds {
     every abduction: Crime {
       every crime: Crime {
-        if (old self).is_rescue(move, abduction) and happened_in_order(abduction, crime, old @scenes) {
+        if (old self).is_rescue(move, abduction)
+            and happened_in_order(abduction, crime, old @scenes) {
           @holds(:innocent(crime, abduction.victim))
         }
+      }
+    }
+  }
+
+  // A revelation clears nobody else, and of nothing else.
+  claim if succeeds {
+    every absence in result.absences {
+      any published in old @facts {
+        published.fact is :missing(abduction)
+          and abduction.victim == absence.person
+          and (old self).is_rescue(move, abduction)
+          and happened_in_order(abduction, absence.crime, old @scenes)
       }
     }
   }
@@ -333,10 +366,41 @@ pub fn Canon.write(edit self, move: Move, is_twist: Bool = false) -> Scene {
 
   opens = @question_raised_by(move)
   ends = @facts.filter(published => move.ends(published.fact) and not overturns.has(published))
-  scene = Scene { position: @scenes.size, chapter: @chapter, move, opens, overturns, ends }
+  absences = @absences_ended_by(move)
+  prove every abduction: Crime {
+    every crime: Crime {
+      if @is_rescue(move, abduction) and happened_in_order(abduction, crime, @scenes) {
+        absences.has(Absence { crime, person: abduction.victim })
+          or @holds(:innocent(crime, abduction.victim))
+      }
+    }
+  }
+
+  scene = Scene {
+    position: @scenes.size,
+    chapter: @chapter,
+    move,
+    opens,
+    overturns,
+    ends,
+    absences,
+  }
+
   @facts.retain(published => not move.contradicts(published.fact) and not move.ends(published.fact))
   @facts += scene.establishes().map(fact => Published { fact, chapter: scene.chapter })
   @scenes.push(scene)
+  prove every absence in scene.absences {
+    @facts.has(Published { fact: :innocent(absence.crime, absence.person), chapter: @chapter })
+  }
+
+  prove every published in old @facts {
+    if published.fact is :innocent(_, person)
+        and move is :reveal(culprit, _)
+        and culprit != person {
+      @facts.has(published)
+    }
+  }
+
   scene
 }
 
@@ -373,6 +437,55 @@ fn Canon.question_raised_by(self, move: Move) -> Question? {
   }
 
   Question { number: @questions().size + 1, crime, opened_in: @chapter }
+}
+
+// A twist that brings someone back ends no absence, since it says that they crept home at once.
+fn Canon.absences_ended_by(self, move: Move) -> List<Absence> {
+  claim every published in @facts {
+    every absence: Absence {
+      if published.fact is :missing(abduction)
+          and abduction.victim == absence.person
+          and @is_rescue(move, abduction)
+          and happened_in_order(abduction, absence.crime, @scenes) {
+        result.has(absence) or @holds(:innocent(absence.crime, absence.person))
+      }
+    }
+  }
+
+  claim every absence in result {
+    any published in @facts {
+      published.fact is :missing(abduction)
+        and abduction.victim == absence.person
+        and @is_rescue(move, abduction)
+        and happened_in_order(abduction, absence.crime, @scenes)
+    }
+  }
+
+  claim every absence in result { not @holds(:guilty(absence.crime, absence.person)) }
+  claim every absence in result { move is :reveal(culprit, _) and culprit != absence.person }
+
+  @facts
+    .filter(published => move.ends(published.fact) and not move.contradicts(published.fact))
+    .flat_map(published => @absences_during(published.fact))
+}
+
+// Returns the crimes since a disappearance that its victim has yet to be cleared of.
+fn Canon.absences_during(self, fact: Fact) -> List<Absence> {
+  claim every absence: Absence {
+    result.has(absence)
+      == (fact is :missing(abduction)
+        and absence.person == abduction.victim
+        and happened_in_order(abduction, absence.crime, @scenes)
+        and not @holds(:innocent(absence.crime, absence.person)))
+  }
+
+  :missing(abduction) = fact else return []
+  taken_at = @scenes.find_where(scene => scene.new_crime() == abduction)
+    else panic("a disappearance on record has a scene")
+  @scenes[taken_at + 1..]
+    .filter_map(scene => scene.new_crime())
+    .filter(crime => not @holds(:innocent(crime, abduction.victim)))
+    .map(crime => Absence { crime, person: abduction.victim })
 }
 
 pub fn Canon.holds(self, fact: Fact) -> Bool {

@@ -102,3 +102,33 @@ test "taking back a confession opens a new question, and the old alibis still st
   expect canon.unanswered() == [again]
   expect canon.write(:reveal(each(ada, barnaby, clara), [again])) fails :contradicts(_)
 }
+
+test "a rescue clears its victim once of each crime since, and of no other" {
+  var canon = Canon()
+  before = open(edit canon, :theft, barnaby)
+  _ = canon.write(:reveal(clara, [before]))
+  abduction = open(edit canon, :disappearance, ada)
+  _ = canon.write(:reopen(before.crime, clara), is_twist: true)
+  during = open(edit canon, :theft, barnaby)
+  _ = canon.write(:alibi(open(edit canon, :haunting, barnaby), ada))
+
+  rescue = canon.write(:reveal(barnaby, [abduction]))
+  expect rescue.absences == [Absence { crime: during.crime, person: ada }]
+  after = open(edit canon, :theft, barnaby)
+  expect [before, during, after].map(question => canon.suspects(question.crime).has(ada))
+    == [true, false, true]
+}
+
+test "someone who crept home by a twist has no alibi" {
+  var canon = Canon()
+  abduction = open(edit canon, :disappearance, ada)
+  theft = open(edit canon, :theft, barnaby)
+  if each(true, false) {
+    _ = canon.write(:reveal(ada, [abduction]), is_twist: true)
+  } else {
+    _ = canon.write(:quarrel(ada, clara), is_twist: true)
+    _ = canon.write(:reveal(clara, [abduction]))
+  }
+
+  expect not canon.write(:reveal(ada, [theft])).is_twist()
+}

@@ -80,7 +80,7 @@ pub fn Serial.scene(self, canon: Canon, scene: Scene) -> Text {
   if scene.is_twist() { sentences.push("A TWIST!") }
   sentences += scene.overturns.map(published => @excuse(published.fact))
   sentences.push(action)
-  sentences += scene.ends.filter_map(published => @aftermath(published.fact))
+  sentences += scene.ends.filter_map(published => @aftermath(scene, published.fact))
   sentences.join(" ")
 }
 
@@ -201,8 +201,9 @@ fn Serial.excuse(self, fact: Fact) -> Text {
   }
 }
 
-fn Serial.aftermath(self, ended: Fact) -> Text? {
+fn Serial.aftermath(self, scene: Scene, ended: Fact) -> Text? {
   match ended {
+    :missing(crime) if scene.absences.any(absence => absence.person == crime.victim) => "{@cast.name(crime.victim)} is brought home, thinner but alive, and cannot be behind any crime done in the meantime."
     :missing(crime) => "{@cast.name(crime.victim)} is brought home, thinner but alive."
     :married(one, other) => "So death parts {@names([one, other])}."
     :dead(_) | :innocent(_, _) | :guilty(_, _) => none

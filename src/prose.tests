@@ -19,6 +19,20 @@ test "a revelation cites the clues of earlier chapters, and no others" {
   expect text.ends_with("Ada is brought home, thinner but alive.")
 }
 
+test "a homecoming says so if it clears someone" {
+  var canon = Canon()
+  questions: List<Question> = [
+    open(edit canon, :disappearance, ada),
+    open(edit canon, :disappearance, clara),
+  ]
+  scene = canon.write(:reveal(barnaby, questions))
+  expect alphabet_serial()
+    .scene(canon, scene)
+    .ends_with(
+      "Ada is brought home, thinner but alive, and cannot be behind any crime done in the meantime. Clara is brought home, thinner but alive."
+    )
+}
+
 test "a twist is announced, and explains what it overturns" {
   var canon = Canon()
   _ = open(edit canon, :murder, ada)
