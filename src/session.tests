@@ -166,3 +166,27 @@ test "someone who was carried off can be behind a crime in her absence only by a
     .starts_with("! You have written that Rosamund was not behind the body in the lake (ch. 10).")
   expect last_reply(moves + ["twist reveal Rosamund 4"]).starts_with("Draft: A TWIST!")
 }
+
+test "a famous writer who answered everything isn't told of loose ends" {
+  chapters: List<Str> = [
+    "clue 3 A; blackmail G; clue 4 A",
+    "reveal A 1 2 3 4; murder G",
+    "clue 5 A; romance H A; quarrel H M",
+    "quarrel A F; murder F; quarrel M A",
+    "haunt D; clue 7 A; theft D",
+    "clue 8 A; blackmail D; clue 9 A",
+    "reveal A 5 7 8 9; clue 6 D",
+    "theft H; clue 10 D; blackmail M",
+    "clue 11 D; twist murder C; clue 12 D",
+    "reveal D 6 10 11 12; romance M H",
+    "theft D; reveal A 13",
+  ]
+  var session = Session(340), issue = ""
+  for chapter in chapters {
+    for move in chapter.split(';') { _ = session.respond(move) }
+    issue = reply(edit session, "print")
+  }
+
+  expect issue.contains("13 opened, 13 answered, 12 of them fairly")
+  expect issue.contains("You are famous") and not issue.contains("loose ends")
+}
