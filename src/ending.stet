@@ -8,20 +8,22 @@ import ./sheet { Sheet, paragraph, ruled }
 
 const nothing_unanswered: Text = "  Nothing. Every question has its answer."
 
+// How many questions were opened, how many of those were answered, and how many of those fairly.
+data Tally { opened: Int, answered: Int, fair: Int }
+
 pub fn show_ending(edit sheet: Sheet, game: Game, ending: Ending) {
   claim sheet.ends_with(never_answered(game))
 
   canon = game.published
-  unanswered = canon.unanswered()
   opened = canon.questions().size
-  fair = fair_answers(canon)
+  tally = Tally { opened, answered: opened - canon.unanswered().size, fair: fair_answers(canon) }
   twists = canon.scenes.count(scene => scene.is_twist())
 
   sheet.banner("THE END")
   sheet.gap()
   sheet.say(
     match ending {
-      :completed => "{game.serial.title} concludes with chapter {canon.chapter - 1}. {notice(100 * fair / opened, game.circulation())}"
+      :completed => "{game.serial.title} concludes with chapter {canon.chapter - 1}. {tally.notice(game.circulation())}"
       :evicted => "{game.serial.title} breaks off at chapter {canon.chapter - 1}, its author having no longer a table to write on."
       :walked_out => "{game.serial.title} breaks off at chapter {canon.chapter - 1}. Its author was last seen boarding the boat train."
     },
@@ -31,7 +33,7 @@ pub fn show_ending(edit sheet: Sheet, game: Game, ending: Ending) {
   sheet.columns([
     ["Circulation", game.circulation().with_commas()],
     ["Purse", "{game.purse.shillings}s."],
-    ["Questions", "{opened} opened, {opened - unanswered.size} answered, {fair} of them fairly"],
+    ["Questions", "{opened} opened, {tally.answered} answered, {tally.fair} of them fairly"],
     ["Twists", "{twists}"],
   ])
 
@@ -75,7 +77,9 @@ fn fair_answers(canon: Canon) -> Int {
   })
 }
 
-table notice(percent_fair: Int, circulation: Int) -> Str {
+fn Tally.notice(self, circulation: Int) -> Text { notice_for(100 * @fair / @opened, circulation) }
+
+table notice_for(percent_fair: Int, circulation: Int) -> Str {
   100     | 7000.. => "Crowds meet the mail boat for the last number. You are the talk of the age."
   _       | 7000.. => "You are famous, and strangers will stop you about the loose ends until you die."
   100     | 5000.. => "It comes out in three volumes, and the critics call it a piece of clockwork."

@@ -23,3 +23,14 @@ test "each entry gives its question's number, words and chapter" {
     "  #3 Who carried Rosamund off the snowy lawn? (ch. 8)",
   ]
 }
+
+test "the critics' notice agrees with the figures below it" {
+  opened = each(1, 3, 12)
+  answered = each(0..=opened)
+  fair = each(0..=answered)
+  circulation = each(0, 4999, 5000, 6999, 7000)
+  notice = Tally { opened, answered, fair }.notice(circulation)
+  expect notice.contains("loose ends") == (circulation >= 7000 and answered < opened)
+  expect ["talk of the age", "clockwork", "faultless"].any(praise => notice.contains(praise))
+    == (fair == opened)
+}
