@@ -77,14 +77,17 @@ fn fair_answers(canon: Canon) -> Int {
   })
 }
 
-fn Tally.notice(self, circulation: Int) -> Text { notice_for(100 * @fair / @opened, circulation) }
+fn Tally.notice(self, circulation: Int) -> Text {
+  notice_for(100 * @fair / @opened, @answered == @opened, circulation)
+}
 
-table notice_for(percent_fair: Int, circulation: Int) -> Str {
-  100     | 7000.. => "Crowds meet the mail boat for the last number. You are the talk of the age."
-  _       | 7000.. => "You are famous, and strangers will stop you about the loose ends until you die."
-  100     | 5000.. => "It comes out in three volumes, and the critics call it a piece of clockwork."
-  _       | 5000.. => "It does well on the railway bookstalls, and the editor asks what else you have."
-  100     | _      => "It is faultless, and is remembered fondly by several clergymen."
-  50..=99 | _      => "The Athenaeum notes that it has stopped."
-  _       | _      => "The fishmongers speak well of the paper that it was printed on."
+table notice_for(percent_fair: Int, is_all_answered: Bool, circulation: Int) -> Str {
+  100     | _     | 7000.. => "Crowds meet the mail boat for the last number. You are the talk of the age."
+  _       | true  | 7000.. => "You are famous, and strangers will stop you to say that they could never have guessed."
+  _       | false | 7000.. => "You are famous, and strangers will stop you about the loose ends until you die."
+  100     | _     | 5000.. => "It comes out in three volumes, and the critics call it a piece of clockwork."
+  _       | _     | 5000.. => "It does well on the railway bookstalls, and the editor asks what else you have."
+  100     | _     | _      => "It is faultless, and is remembered fondly by several clergymen."
+  50..=99 | _     | _      => "The Athenaeum notes that it has stopped."
+  _       | _     | _      => "The fishmongers speak well of the paper that it was printed on."
 }
