@@ -1,7 +1,7 @@
 import ./cast { everyone }
 import ./editor { longest_run }
 import ./game { pages_per_chapter }
-import ./plot { Mystery }
+import ./plot { Move, Mystery }
 import ./stories { ada, alphabet_serial, barnaby, clara, open }
 
 expect listed([]) == "" and listed(["a"]) == "a" and listed(["a", "b", "c"]) == "a, b and c"
@@ -40,6 +40,45 @@ test "a twist is announced, and explains what it overturns" {
   expect alphabet_serial()
     .scene(canon, scene)
     .starts_with("A TWIST! Ada is alive: it was only catalepsy. Ada calls Clara a viper")
+}
+
+// Writes a scene, and returns its summary.
+fn told(serial: Serial, edit canon: Canon, move: Move, is_twist: Bool = false) -> Text {
+  scene = canon.write(move, is_twist)
+  serial.scene(canon, scene)
+}
+
+fn named_in(serial: Serial, text: Str) -> List<Person> {
+  everyone().filter(person => text.contains(serial.cast.name(person)))
+}
+
+test "a summary names the people that the move was about" {
+  serial = Serial { ..alphabet_serial(), phrasing: u8(each(0..7)) }
+  var canon = Canon()
+  expect named_in(serial, told(serial, edit canon, :open(:theft, ada, [clara]))) == [ada, clara]
+  theft = canon.questions()[0]
+  moves: List<(Move, List<Person>)> = [
+    (:clue(theft, barnaby), [barnaby]),
+    (:alibi(theft, 3), [3]),
+    (:romance(4, 5), [4, 5]),
+    (:quarrel(5, 6), [5, 6]),
+    (:wedding(4, 6), [4, 6]),
+  ]
+  for (move, people) in moves {
+    expect named_in(serial, told(serial, edit canon, move)) == people
+  }
+
+  expect told(serial, edit canon, :reveal(barnaby, [theft])).starts_with("Barnaby ")
+  retraction = told(serial, edit canon, :reopen(theft.crime, barnaby), is_twist: true)
+  expect named_in(serial, retraction) == [barnaby]
+}
+
+test "a marriage is told of when it begins, and when a murder ends it" {
+  serial = Serial { ..alphabet_serial(), phrasing: u8(each(0..3)) }
+  var canon = Canon()
+  expect told(serial, edit canon, :wedding(ada, clara)).contains(" marrie")
+  expect told(serial, edit canon, :open(:murder, clara, []))
+    .ends_with("So death parts Ada and Clara.")
 }
 
 test "every blank in every template is filled" {
