@@ -177,6 +177,26 @@ test "moves are refused, the story grows and the ending reads as the model says"
   }
 }
 
+fn words_of(lines: [Text]) -> Text { lines.join(" ").words().list().join(" ") }
+
+test "the issue and the story give every scene of a chapter, in the words of its draft" (
+  seed: u64,
+) {
+  var session = Session(seed), rng = random.new(seed)
+  var model = backstory_model(session)
+  while session.ending() is none {
+    while session.game.pages_left() > 0 { try_random_move(edit session, edit model, edit rng) }
+    chapter = session.game.published.chapter
+    desk = words_of(session.respond("desk").lines)
+    draft = desk.cut_text(" [Chapter").0.split_text(" Draft: ").list()[1..].join(" ")
+
+    expect words_of(session.respond("print").lines).contains("= {draft} -- Letters")
+    if session.ending() is none {
+      expect words_of(session.respond("story").lines).contains(" {chapter}. {draft} [Chapter")
+    }
+  }
+}
+
 // Returns what `facts` both says and denies, going only by the printed words.
 fn printed_contradictions(edit session: Session) -> List<Text> {
   statements = session.respond("facts").lines.map(line => "{line.cut_text(" (ch.").0}")
