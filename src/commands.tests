@@ -18,6 +18,17 @@ test "each move reads as the help says, and is of the kind whose pages the help 
     and move.kind() == verb.kind
 }
 
+test "each verb opens its own kind of mystery" {
+  (verb, kind) = each(
+    ("murder", Mystery.murder),
+    ("vanish", Mystery.disappearance),
+    ("theft", Mystery.theft),
+    ("blackmail", Mystery.blackmail),
+    ("haunt", Mystery.haunting),
+  )
+  expect parse(Game(1), "{verb} Digby") is :write(:open(opened, 1, _), false) and opened == kind
+}
+
 test "each mistake is named" {
   game = Game(1)
   expect parse(game, each("", "twist", "dance", "print 2", "twist print")) fails :unknown_command

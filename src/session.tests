@@ -190,3 +190,21 @@ test "a famous writer who answered everything isn't told of loose ends" {
   expect issue.contains("13 opened, 13 answered, 12 of them fairly")
   expect issue.contains("You are famous") and not issue.contains("loose ends")
 }
+
+test "the desk and `readers` say that a question is forgotten just when its answer would go unfelt" {
+  // The Gossips last heard of the racehorse in chapter 7, and remember it for three quiet weeks.
+  (weeks, is_forgotten) = each((2, false), (3, true))
+  var session = Session(1)
+  for _ in 0..weeks {
+    for line in ["clue 1 Digby", "clue 3 Judith", "print"] { _ = session.respond(line) }
+  }
+
+  notes = reply(edit session, "desk").cut_text("#2").1 else panic("the racehorse is on the desk")
+  expect notes.cut_text("#3").0.contains("Gossips") == is_forgotten
+  gossips =
+    reply(edit session, "readers").cut_text("Gossips").1 else panic("the Gossips are readers")
+  expect gossips.contains("forgotten: the stolen racehorse") == is_forgotten
+
+  for line in ["reveal Montague 2", "print"] { _ = session.respond(line) }
+  expect session.game.readership[3].trust == if is_forgotten { 50 } else { 52 }
+}
