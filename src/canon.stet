@@ -304,6 +304,16 @@ pub fn Canon.write(edit self, move: Move, is_twist: Bool = false) -> Scene {
     }
   }
 
+  // The scene tells of each fact that ran out, and of none that it overturned.
+  claim if succeeds {
+    every published: Published {
+      result.ends.has(published)
+        == ((old @facts).has(published)
+          and move.ends(published.fact)
+          and not move.contradicts(published.fact))
+    }
+  }
+
   // Without a twist, the dead and the missing take no part in any scene.
   claim if succeeds and not is_twist {
     match move {
