@@ -4,6 +4,15 @@
 - Does a solution such as "She was the Grey Nun" name its crime? We say yes, so a repeat's reads "She
   was the second Grey Nun", and likewise for the violet letters, the parrot and the black coach.
   Otherwise someone who was cleared of the first crime would seem to confess to it.
+- Should the other sixteen solutions name a repeat too? We say no, since they name no crime. So "She
+  dyed Thunderer brown" answers either stolen racehorse, and is printed twice if she confesses to
+  both. The alternative is to start a repeat's with "As to the second stolen racehorse:".
+- Should a twist that brings back a murdered spouse bring back the marriage? We say no, so either
+  may marry someone else with no second twist.
+- Should a culprit who has confessed leave the cast? We say no, so a murderer may marry or be a
+  witness the next week. The alternative is an arrest, which only a twist could undo.
+- Is a writer who is evicted in the week of the last chapter finished, or evicted? We say finished,
+  so "Your trunk is on the pavement" is followed by the critics' notice.
 
 ## Rules that must always hold
 1. What I've published never changes, and a printed chapter reads the same ever after.
@@ -21,7 +30,7 @@
   questions count like any others.
 - A twist that takes back an answer opens a new question, with the same crime's name and wording.
   The crime's earlier clues and alibis still count. The ending lists the new question unless it's
-  answered too.
+  answered too, and its totals still count the answer that was taken back.
 - Each kind of mystery has four written cases, which a serial uses in turn. The first eight chapters
   count as uses, and an undone scene doesn't. A first use keeps its written words for good.
 - From a case's second use, whoever the victim is, its name has an ordinal wherever it's named: "the
@@ -30,20 +39,19 @@
 - A new mystery clears its victim and half of the others present, who are its witnesses. Undoing it
   and writing it again gives the same witnesses.
 - The dead and the missing can't appear without a twist, but clues and alibis may concern them.
-  A culprit who has confessed stays in the cast.
 - The missing come home when their disappearance is answered, and are cleared of every crime that
   was done while they were gone. Someone whom a twist brings back has no such alibi.
-- A marriage ends at a murder, and stays ended if a twist brings the victim back.
+- A marriage ends at the murder of either spouse.
 - Scenes in the draft bind the later pages of the same draft, but only printed ones count in the
   ending.
 - `twist` is refused on a move that contradicts nothing. It costs trust for each fact overturned,
   and a chapter with a twist can't win any back. Trust can fall below zero.
-- Readers who have forgotten a question take no pleasure in its answer, and don't count it when they
-  cheer.
+- Readers who have forgotten a question are a little annoyed by its clues, alibis and fair answer,
+  and don't count it when they cheer. A reminder comes too late for an answer in its own chapter.
+- An alibi renews readers' patience only if an earlier chapter pointed at that person.
 - A kind of scene pleases less if it's in this chapter or the last already. A wedding pays for up to
   three romances between the couple in earlier chapters, and annoys readers if there were none.
 - A chapter may be short, but not empty.
 - The editor looks at sales every two to four weeks, and one time in three goes against them.
-- A serial whose last chapter is printed counts as finished, even if its writer is evicted that week.
 - The end of the input is the same as `quit`: it prints the ending. Games aren't saved, but the same
   seed and the same lines replay one exactly.
