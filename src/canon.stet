@@ -14,7 +14,7 @@ pub data Scene {
   opens: Question?,
   overturns: List<Published>,
   ends: List<Published>,    // The facts that ran out on their own terms.
-  absences: List<Absence>,  // Those that it newly clears someone by, as it brings them home.
+  absences: List<Absence>,  // The new alibis of those whom it brings home.
 }
 
 pub fn Scene.is_twist(self) -> Bool { not @overturns.is_empty() }
@@ -399,6 +399,8 @@ pub fn Canon.write(edit self, move: Move, is_twist: Bool = false) -> Scene {
   @facts.retain(published => not move.contradicts(published.fact) and not move.ends(published.fact))
   @facts += scene.establishes().map(fact => Published { fact, chapter: scene.chapter })
   @scenes.push(scene)
+
+  // The rescued gain their new alibis, and keep those that they had.
   prove every absence in scene.absences {
     @facts.has(Published { fact: :innocent(absence.crime, absence.person), chapter: @chapter })
   }
