@@ -1,18 +1,11 @@
 # Notes
 
 ## Open questions about the spec
-- Does a solution such as "She was the Grey Nun" name its crime? We say yes, so a repeat's reads "She
-  was the second Grey Nun", and likewise for the violet letters, the parrot and the black coach.
-  Otherwise someone who was cleared of the first crime would seem to confess to it.
-- Should the other sixteen solutions name a repeat too? We say no, since they name no crime. So "She
-  dyed Thunderer brown" answers either stolen racehorse, and is printed twice if she confesses to
-  both. The alternative is to start a repeat's with "As to the second stolen racehorse:".
-- Should a twist that brings back a murdered spouse bring back the marriage? We say no, so either
-  may marry someone else with no second twist.
-- Should a culprit who has confessed leave the cast? We say no, so a murderer may marry or be a
-  witness the next week. The alternative is an arrest, which only a twist could undo.
-- Is a writer who is evicted in the week of the last chapter finished, or evicted? We say finished,
-  so "Your trunk is on the pavement" is followed by the critics' notice.
+- Should a question that has no suspect from the start, as a reopened one may, get the warning
+  "Nobody is left to answer for #4."? We say no, since no suspect was taken away. The reply to that
+  move already shows it with "Could be: nobody."
+- Should taking back a disguised newcomer's confession put her far away again? We say no, since
+  that fact was overturned. Once freed, she's a suspect for the other crimes before her arrival.
 
 ## Rules that must always hold
 1. What I've published never changes, and a printed chapter reads the same ever after.
@@ -24,6 +17,11 @@
 6. The editor never ends the run without warning, and never keeps it going forever.
 7. Two different crimes in one serial never share a name or a question's wording.
 8. `facts` never says that someone both was and was not behind the same thing.
+9. Until a twist overturns the fact, no prisoner takes part in a scene, and nobody confesses to a
+   crime done before they arrived or while they were in gaol.
+10. Nobody is in a scene or a fact before arriving, and nobody is ever two of dead, missing and in
+    gaol.
+11. If I plant clues, tie questions together and never twist, I usually finish the run.
 
 ## Other rules that a player would notice
 - Play begins at chapter nine. The first eight chapters are generated, and their facts, clues and
@@ -36,12 +34,31 @@
 - From a case's second use, whoever the victim is, its name has an ordinal wherever it's named: "the
   second stolen racehorse". Its opening starts "History repeats itself, in the affair of the second
   stolen racehorse.", and its question starts "The second stolen racehorse:".
+- A repeat's solution takes the ordinal if it names its crime, as in "She was the second Grey Nun".
+  The other solutions keep their words.
 - A new mystery clears its victim and half of the others present, who are its witnesses. Undoing it
   and writing it again gives the same witnesses.
-- The dead and the missing can't appear without a twist, but clues and alibis may concern them.
+- The dead, the missing and prisoners can't appear without a twist, and are neither witnesses nor
+  suspects, but clues and alibis may concern them.
 - The missing come home when their disappearance is answered, and are cleared of every crime that
   was done while they were gone. Someone whom a twist brings back has no such alibi.
-- A marriage ends at the murder of either spouse.
+- Every revelation sends its culprit to gaol. A prisoner whom a twist brings into a scene slipped
+  their escort at once: their confessions stand, and they have no alibi. If that scene unmasks them,
+  a new stay begins.
+- Taking back a prisoner's last standing confession frees them, and clears them of every crime done
+  during that stay. Only the confession costs trust. As at a homecoming, the summary speaks of the
+  clearing only if there's a crime left to clear them of.
+- `arrive` brings the next of nine newcomers, whom the seed fixes. Until then they're shown nowhere,
+  and their names are unknown. They're listed after the first seven, in the order they came. No two
+  characters share an initial, a surname, a role or a habit.
+- A newcomer was far away until arriving. That one fact clears them of every crime done on an earlier
+  page, even if it's reopened later, so an alibi for it is refused. Unmasking them for any of those
+  overturns the fact, at one price, for all of them.
+- An arrival pleases Gossips as much as a quarrel, Romantics half as much as a romance, and no others.
+- A scene that takes away an open question's last suspect is accepted with a warning, which is only
+  in the reply to that move. It comes again if the question regains a suspect and loses them.
+- A marriage ends at the murder of either spouse, and a twist that revives them doesn't revive it.
+  It lasts through gaol.
 - Scenes in the draft bind the later pages of the same draft, but only printed ones count in the
   ending.
 - `twist` is refused on a move that contradicts nothing. It costs trust for each fact overturned,
@@ -53,5 +70,6 @@
   three romances between the couple in earlier chapters, and annoys readers if there were none.
 - A chapter may be short, but not empty.
 - The editor looks at sales every two to four weeks, and one time in three goes against them.
+- A writer who is evicted in the week of the last chapter has still finished the serial.
 - The end of the input is the same as `quit`: it prints the ending. Games aren't saved, but the same
   seed and the same lines replay one exactly.
