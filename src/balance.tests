@@ -2,7 +2,7 @@
 // mustn't.
 import random
 import ./canon { Canon }
-import ./cast { Person, everyone }
+import ./cast { Person }
 import ./game { Game }
 import ./generator
 import ./plot { Move, Mystery, Question }
@@ -34,7 +34,7 @@ fn career(writer: Writer, seed: u64) -> Game {
 fn next_move(writer: Writer, game: Game, edit rng: random.Rng) -> Move {
   canon = game.manuscript()
   open = canon.unanswered()
-  pair = rng.sample(everyone().filter(person => canon.is_present(person)), 2)
+  pair = rng.sample(canon.people().filter(person => canon.is_present(person)), 2)
   kind = [Mystery.theft, Mystery.blackmail, Mystery.haunting][rng.below(3)]
   mystery = generator.mystery(canon, game.seed, kind, pair[0])
   filler: Move = if canon.scenes.size % 2 == 0 {

@@ -1,5 +1,5 @@
 // The record of what the serial has said. Scenes can be added to it, and never changed.
-import ./cast { Person, everyone }
+import ./cast { Headcount, Person, first_cast_size }
 import ./plot { Crime, Fact, Move, Question }
 
 pub data Published { fact: Fact, chapter: Int }
@@ -88,6 +88,7 @@ pub type Canon {
   pub readonly chapter: Int = 1,  // The one that's being written.
   pub readonly scenes: List<Scene> = [],
   pub readonly facts: List<Published> = [],  // Those that still stand.
+  pub readonly headcount: Headcount = first_cast_size,
 }
   // Nothing that has been written is changed or removed.
   claim every method { continues(old @scenes, @scenes) }
@@ -506,6 +507,9 @@ pub fn Canon.holds(self, fact: Fact) -> Bool {
   @facts.any(published => published.fact == fact)
 }
 
+// Returns the cast so far, whether they're present or not.
+pub fn Canon.people(self) -> List<Person> { List.filled_by(@headcount, at => Person(at)) }
+
 // Whether someone can appear in a scene without a twist.
 pub fn Canon.is_present(self, person: Person) -> Bool {
   claim result == every published in @facts { not published.fact.keeps_away(person) }
@@ -516,11 +520,11 @@ pub fn Canon.is_present(self, person: Person) -> Bool {
 
 // Returns those who could confess to a crime without a twist.
 pub fn Canon.suspects(self, crime: Crime) -> List<Person> {
-  everyone().filter(person => @is_present(person) and not @holds(:innocent(crime, person)))
+  @people().filter(person => @is_present(person) and not @holds(:innocent(crime, person)))
 }
 
 pub fn Canon.culprit(self, crime: Crime) -> Person? {
-  everyone().first_where(person => @holds(:guilty(crime, person)))
+  @people().first_where(person => @holds(:guilty(crime, person)))
 }
 
 pub fn Canon.scenes_of(self, chapter: Int) -> List<Scene> {

@@ -1,10 +1,15 @@
 // The characters of the serial, who are drawn from a seed.
 import random
 
-pub const cast_size = 7
+pub const first_cast_size = 7
+pub const newcomer_count = 9
+pub const full_cast_size = first_cast_size + newcomer_count
 
-// A position in the cast.
-pub type Person = Int where 0 <= it < cast_size
+// A position in the cast. The newcomers come last, in the order that they arrive.
+pub type Person = Int where 0 <= it < full_cast_size
+
+// How many people a story has introduced, whatever has become of them since.
+pub type Headcount = Int where first_cast_size <= it <= full_cast_size
 
 pub table Gender | subject: Str | object: Str | possessive: Str {
   woman          | "she"        | "her"       | "her"
@@ -20,7 +25,8 @@ pub data Character {
   motive: Text,  // What they say if they're unmasked.
 }
 
-pub data Cast { characters: List<Character> } where characters.size == cast_size
+// It includes those who have yet to arrive. `Canon.people` says who may be shown.
+pub data Cast { characters: List<Character> } where characters.size == full_cast_size
 
 // Each pair is a woman's and a man's. Each pair of names has an initial of its own, so that one
 // letter is enough to name anyone in a cast.
@@ -85,19 +91,72 @@ const motives: List<Text> = [
   "I swore it over my brother's grave.",
 ]
 
+// Only newcomers draw on these three, since a longer list above would change every seed's first
+// cast.
+const newcomer_roles: List<(Text, Text)> = [
+  ("lady's companion", "private secretary"),
+  ("portrait painter", "landscape gardener"),
+  ("exiled countess", "exiled count"),
+  ("missionary", "archdeacon"),
+  ("lady novelist", "war correspondent"),
+  ("rich widow", "half-pay colonel"),
+]
+
+const newcomer_habits: List<Text> = [
+  "travels with a locked hatbox",
+  "stops every clock at ten past four",
+  "has never been seen to eat",
+  "turns the mirrors to the wall",
+  "talks Portuguese while asleep",
+  "counts the spoons after dinner",
+]
+
+const newcomer_motives: List<Text> = [
+  "I crossed two oceans for this!",
+  "Not one of you remembered my face.",
+  "This house was built with my father's money!",
+  "You should have answered my letters.",
+  "I was promised a room with a fire.",
+  "It worked so well at Biarritz.",
+  "Somebody had to pay for Trieste!",
+  "I only wanted to be asked to stay.",
+]
+
 fn Gender.pick(self, pair: (Text, Text)) -> Text {
   if self is :woman { pair.0 } else { pair.1 }
 }
 
-pub fn Cast.generate(edit rng: random.Rng) -> Cast {
-  name_pairs = rng.sample(names, cast_size).sorted()
-  role_pairs = rng.sample(roles, cast_size)
-  drawn_surnames = rng.sample(surnames, cast_size)
-  drawn_habits = rng.sample(habits, cast_size)
-  drawn_motives = rng.sample(motives, cast_size)
-  var genders = List.filled_by(cast_size + 1, at => Gender.all[at % 2])
+// Returns a different item for each person. Only a newcomer can get one of the `extras`.
+fn deal<T: Equal + Copy>(
+  edit rng: random.Rng,
+  edit newcomer_rng: random.Rng,
+  items: [T],
+  extras: [T],
+) -> List<T> {
+  first = rng.sample(items, first_cast_size)
+  left = items.filter(item => not first.has(item)) + extras
+  first + newcomer_rng.sample(left, newcomer_count)
+}
+
+// Returns as many women as men, in a random order.
+fn half_of_the_genders(edit rng: random.Rng) -> List<Gender> {
+  var genders = List.filled_by(full_cast_size / 2, at => Gender.all[at % 2])
   rng.shuffle(edit genders)
-  characters = List.filled_by(cast_size, at => Character {
+  genders
+}
+
+pub fn Cast.generate(edit rng: random.Rng) -> Cast {
+  // The newcomers take no draw from `rng`, which goes on to decide the first chapters and the
+  // editor.
+  var newcomer_rng = copy rng
+  var name_pairs = deal(edit rng, edit newcomer_rng, names, [])
+  name_pairs[..first_cast_size].sort()
+  role_pairs = deal(edit rng, edit newcomer_rng, roles, newcomer_roles)
+  drawn_surnames = deal(edit rng, edit newcomer_rng, surnames, [])
+  drawn_habits = deal(edit rng, edit newcomer_rng, habits, newcomer_habits)
+  drawn_motives = deal(edit rng, edit newcomer_rng, motives, newcomer_motives)
+  genders = half_of_the_genders(edit rng) + half_of_the_genders(edit newcomer_rng)
+  characters = List.filled_by(full_cast_size, at => Character {
     name: genders[at].pick(name_pairs[at]),
     surname: drawn_surnames[at],
     gender: genders[at],
@@ -109,15 +168,15 @@ pub fn Cast.generate(edit rng: random.Rng) -> Cast {
   Cast { characters }
 }
 
-pub fn everyone() -> List<Person> { List.filled_by(cast_size, at => Person(at)) }
-
 pub fn Cast.name(self, person: Person) -> Str { @characters[person].name }
 
-// Finds someone by their surname or the start of their first name, in either case.
-pub fn Cast.find(self, word: Str) -> Person? {
+// Finds someone who has arrived, by their surname or the start of their first name, in either case.
+pub fn Cast.find(self, word: Str, headcount: Headcount) -> Person? {
+  claim if result is some(person) { person < headcount }
+
   if word.is_empty() { return none }
   wanted = word.lower_ascii()
-  Person(try @characters.find_where(character => {
+  Person(try @characters[..headcount].find_where(character => {
     character.name.lower_ascii().starts_with(wanted) or character.surname.lower_ascii() == wanted
   }))
 }

@@ -6,15 +6,34 @@ fn cast_of(seed: Int) -> Cast {
 test "everyone answers to their name, their initial and their surname" (seed: Int) {
   cast = cast_of(seed)
   for person, character in cast.characters {
-    expect cast.find(character.name.upper_ascii()) == person
-    expect cast.find(character.name.first_bytes(1)) == person
-    expect cast.find(character.surname) == person
+    expect cast.find(character.name.upper_ascii(), 16) == person
+    expect cast.find(character.name.first_bytes(1), 16) == person
+    expect cast.find(character.surname, 16) == person
   }
 
-  expect cast.find("") is none and cast.find("zebedee") is none
+  expect cast.find("", 16) is none and cast.find("zebedee", 16) is none
 }
 
 test "the seed decides the cast" {
   expect cast_of(1) == cast_of(1)
   expect cast_of(1) != cast_of(2)
+}
+
+test "nobody answers to a name before arriving" (seed: Int, headcount: Headcount) {
+  cast = cast_of(seed)
+  for person, character in cast.characters {
+    for word in [character.name[..], character.name.first_bytes(1), character.surname[..]] {
+      found = cast.find(word, headcount)
+      expect if person < headcount { found == person } else { found is none }
+    }
+  }
+}
+
+test "no two of the sixteen share an initial, a surname, a role, a habit or a motive" (seed: Int) {
+  characters = cast_of(seed).characters
+  expect Set.of(characters.map(character => character.name[0])).size == 16
+  expect Set.of(characters.map(character => character.surname)).size == 16
+  expect Set.of(characters.map(character => character.role)).size == 16
+  expect Set.of(characters.map(character => character.habit)).size == 16
+  expect Set.of(characters.map(character => character.motive)).size == 16
 }

@@ -61,7 +61,7 @@ fn parse_move(game: Game, words: [Str]) -> Move {
           else fail Mistake.unknown_question(number)
       )
     } else if word != "and" {
-      people.push(game.serial.cast.find(word) else fail Mistake.unknown_name)
+      people.push(game.serial.cast.find(word, canon.headcount) else fail Mistake.unknown_name)
     }
   }
 

@@ -1,6 +1,6 @@
 // Shows the writer's own notes, which the readers never see.
 import ./canon { Scene }
-import ./cast { Person, everyone }
+import ./cast { Person }
 import ./commands { Action, Verb }
 import ./game { Game, pages_per_chapter }
 import ./plot { Mystery, Question }
@@ -26,7 +26,7 @@ pub fn show_scene(edit sheet: Sheet, game: Game, scene: Scene) {
 pub fn show_question(edit sheet: Sheet, game: Game, question: Question) {
   canon = game.manuscript()
   suspects = canon.suspects(question.crime)
-  ruled_out = everyone().filter(
+  ruled_out = canon.people().filter(
     person => not suspects.has(person) and credit(canon, question, person, canon.chapter + 1) > 0
   )
   var notes = "Could be: {with_clues(game, question, suspects)}."
@@ -62,7 +62,7 @@ fn with_clues(game: Game, question: Question, people: [Person]) -> Text {
 pub fn show_cast(edit sheet: Sheet, game: Game) {
   sheet.heading("The cast")
   canon = game.manuscript()
-  for person in everyone() {
+  for person in canon.people() {
     character = game.serial.cast.characters[person]
     fate = if canon.is_present(person) {
       ""

@@ -27,3 +27,17 @@ test "each circle has one stance on each open question" (seed: u64) {
     expect text.count(game.serial.label(question)) == 4
   }
 }
+
+test "a seed starts with the seven that it had before there were newcomers" {
+  var sheet = Sheet()
+  show_cast(edit sheet, Game(1))
+  expect sheet.lines[2..] == [
+    "  Ambrose Blackwood, the mesmerist, who burns every letter unread",
+    "  Digby Marchmont, the astronomer, who keeps a raven",
+    "  Edmund Carstairs, the tutor, who is never seen without gloves",
+    "  Georgiana Dunmore, the housekeeper, who laughs at funerals",
+    "  Judith Nettleship, the poor relation, who faints at the smell of violets",
+    "  Montague Pargeter, the sea captain, who is too kind by half",
+    "  Rosamund Ravenscroft (missing), the nurse, who walks the moor at night",
+  ]
+}

@@ -1,13 +1,13 @@
 // The parts of the plot that the player doesn't choose.
 import random
 import ./canon { Canon, Scene }
-import ./cast { Person, everyone }
+import ./cast { Person }
 import ./plot { Move, Mystery, Question }
 
 // Opens a mystery with half of the others as witnesses, so that one villain can't be behind
 // everything. The draw depends on the question's number, so rewriting a page doesn't draw again.
 pub fn mystery(canon: Canon, seed: u64, kind: Mystery, victim: Person) -> Move {
-  var rng = random.stream(seed, canon.questions().size), people = everyone()
+  var rng = random.stream(seed, canon.questions().size), people = canon.people()
   rng.shuffle(edit people)
   people.retain(person => person != victim and canon.is_present(person))
   :open(kind, victim, people.first_items(people.size / 2).sorted())
@@ -17,13 +17,13 @@ pub fn mystery(canon: Canon, seed: u64, kind: Mystery, victim: Person) -> Move {
 pub fn backstory(seed: u64, edit rng: random.Rng) -> Canon {
   claim result.chapter == 9 and has_short_chapters(result)
 
+  var canon = Canon()
   [lover, beloved, rival, bystander] =
-    rng.sample(everyone(), 4) else panic("the cast has four people")
+    rng.sample(canon.people(), 4) else panic("the cast has four people")
   [first, second] = rng.sample([Mystery.theft, Mystery.blackmail, Mystery.haunting], 2)
     else panic("three kinds include two")
   cliffhanger: Mystery = if rng.below(2) == 0 { :murder } else { :disappearance }
 
-  var canon = Canon()
   _ = publish(edit canon, :quarrel(rival, lover))
   _ = publish(edit canon, :romance(lover, beloved))
   _ = publish(edit canon, :quarrel(bystander, rival))
@@ -74,7 +74,7 @@ test "half of the others present are witnesses, and stalling doesn't change who"
 ) {
   var rng = random.new(seed)
   var canon = backstory(seed, edit rng)
-  others = everyone().filter(person => person != victim and canon.is_present(person))
+  others = canon.people().filter(person => person != victim and canon.is_present(person))
   move = mystery(canon, seed, kind, victim)
   expect move is :open(_, _, witnesses)
     and witnesses.size == others.size / 2

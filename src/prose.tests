@@ -1,4 +1,4 @@
-import ./cast { everyone }
+import ./cast { full_cast_size }
 import ./editor { longest_run }
 import ./game { pages_per_chapter }
 import ./plot { Move, Mystery }
@@ -47,6 +47,8 @@ fn told(serial: Serial, edit canon: Canon, move: Move, is_twist: Bool = false) -
   scene = canon.write(move, is_twist)
   serial.scene(canon, scene)
 }
+
+fn everyone() -> List<Person> { List.filled_by(full_cast_size, at => Person(at)) }
 
 fn named_in(serial: Serial, text: Str) -> List<Person> {
   everyone().filter(person => text.contains(serial.cast.name(person)))

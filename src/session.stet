@@ -56,7 +56,7 @@ pub fn Session.respond(edit self, line: Str) -> Sheet {
     @obey(edit sheet, line) catch e {
       sheet.say(
         match e {
-          Mistake(mistake) => explain_mistake(@game.serial, mistake)
+          Mistake(mistake) => explain_mistake(@game, mistake)
           Refusal(refusal) => explain_refusal(@game.serial, refusal)
           DeskError(problem) => explain_desk_error(problem)
         },
@@ -130,14 +130,13 @@ fn Session.finish_reply(self, edit sheet: Sheet) {
   sheet.say("[{place}: {room}]")
 }
 
-fn explain_mistake(serial: Serial, mistake: Mistake) -> Text {
+fn explain_mistake(game: Game, mistake: Mistake) -> Text {
   match mistake {
     :unknown_command => "That isn't a command. Type `help` for the list."
     :usage(verb) => "Write it as `{verb.name} {verb.operands}`."
-    :unknown_name =>
-      "Who? The cast are {listed(serial.cast.characters.map(character => character.name))}."
+    :unknown_name => "Who? The cast are {game.serial.names(game.manuscript().people())}."
     :unknown_question(number) => "There is no question #{number}."
-    :nobody_accused(question) => "Nobody stands accused of {serial.label(question)}."
+    :nobody_accused(question) => "Nobody stands accused of {game.serial.label(question)}."
   }
 }
 

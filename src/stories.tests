@@ -13,11 +13,16 @@ pub fn open(edit canon: Canon, mystery: Mystery, victim: Person) -> Question {
   canon.write(:open(mystery, victim, [])).opened()
 }
 
+const alphabet: List<Text> = [
+  "Ada", "Barnaby", "Clara", "Digby", "Edith", "Felix", "Georgiana", "Horace", "Isolde", "Jasper",
+  "Lydia", "Montague", "Octavia", "Percival", "Rosamund", "Silas",
+]
+
 // Returns a serial whose cast are Ada, Barnaby, Clara and so on.
 pub fn alphabet_serial() -> Serial {
   var rng = random.new(1)
   var serial = Serial { ..Serial.generate(edit rng), phrasing: 0 }
-  for person, name in ["Ada", "Barnaby", "Clara", "Digby", "Edith", "Felix", "Georgiana"] {
+  for person, name in alphabet {
     serial.cast.characters[person].name = name
     serial.cast.characters[person].gender = if person % 2 == 0 { :woman } else { :man }
   }
