@@ -1,5 +1,5 @@
 // The record of what the serial has said. Scenes can be added to it, and never changed.
-import ./cast { Headcount, Person, first_cast_size }
+import ./cast { Headcount, Person, first_cast_size, full_cast_size }
 import ./plot { Crime, Fact, Move, Question }
 
 pub data Published { fact: Fact, chapter: Int }
@@ -12,6 +12,7 @@ pub data Scene {
   chapter: Int,
   move: Move,
   opens: Question?,
+  introduces: Person?,
   overturns: List<Published>,
   ends: List<Published>,    // The facts that ran out on their own terms.
   absences: List<Absence>,  // The new alibis of those whom it brings home.
@@ -20,6 +21,8 @@ pub data Scene {
 pub fn Scene.is_twist(self) -> Bool { not @overturns.is_empty() }
 
 pub fn Scene.opened(self) -> Question { @opens else panic("this kind of scene opens a question") }
+
+pub fn Scene.newcomer(self) -> Person { @introduces else panic("an arrival introduces someone") }
 
 fn Scene.new_crime(self) -> Crime? {
   if @move is :open(_, _, _) { @opens?.crime } else { none }
@@ -70,7 +73,7 @@ fn Scene.establishes(self) -> List<Fact> {
       + @absences.map(absence => Fact.innocent(absence.crime, absence.person))
     :reopen(crime, accused) => [:innocent(crime, accused)]
     :wedding(one, other) => [:married(one, other)]
-    :clue(_, _) | :romance(_, _) | :quarrel(_, _) => []
+    :clue(_, _) | :romance(_, _) | :quarrel(_, _) | :arrive => []
   }
 }
 
@@ -81,6 +84,8 @@ pub type Refusal =
   | repeated_question
   | already_cleared
   | no_confession
+  | not_arrived
+  | no_more_newcomers
   | contradicts(List<Published>)
   | needless_twist
 
@@ -230,6 +235,7 @@ pub spec fn Canon.has_new_twist(self) -> Bool {
 
 // This checks `refusal`, so neither may be written in terms of the other.
 pub spec fn Canon.makes_sense(self, move: Move) -> Bool {
+  if any person in move.people() { person >= @headcount } { return false }
   match move {
     :open(_, victim, witnesses) => (witnesses + [victim]).all_distinct(person => person)
     :clue(question, _) => awaits_answer(question, @scenes)
@@ -240,6 +246,7 @@ pub spec fn Canon.makes_sense(self, move: Move) -> Bool {
       and every question in questions { awaits_answer(question, @scenes) }
     :reopen(crime, accused) => @holds(:guilty(crime, accused))
     :romance(one, other) | :quarrel(one, other) | :wedding(one, other) => one != other
+    :arrive => @headcount < 7 + 9
   }
 }
 
@@ -324,6 +331,7 @@ pub fn Canon.write(edit self, move: Move, is_twist: Bool = false) -> Scene {
       :romance(one, other) | :quarrel(one, other) | :wedding(one, other) =>
         (old self).is_present(one) and (old self).is_present(other)
       :clue(_, _) | :alibi(_, _) | :reopen(_, _) => true  // These only speak of someone.
+      :arrive => true
     }
   }
 
@@ -376,6 +384,7 @@ pub fn Canon.write(edit self, move: Move, is_twist: Bool = false) -> Scene {
   }
 
   opens = @question_raised_by(move)
+  introduces: Person? = if move is :arrive { Person(@headcount) } else { none }
   ends = @facts.filter(published => move.ends(published.fact) and not overturns.has(published))
   absences = @absences_ended_by(move)
   prove every abduction: Crime {
@@ -392,6 +401,7 @@ pub fn Canon.write(edit self, move: Move, is_twist: Bool = false) -> Scene {
     chapter: @chapter,
     move,
     opens,
+    introduces,
     overturns,
     ends,
     absences,
@@ -400,6 +410,7 @@ pub fn Canon.write(edit self, move: Move, is_twist: Bool = false) -> Scene {
   @facts.retain(published => not move.contradicts(published.fact) and not move.ends(published.fact))
   @facts += scene.establishes().map(fact => Published { fact, chapter: scene.chapter })
   @scenes.push(scene)
+  if move is :arrive { @headcount += 1 }
 
   // The rescued gain their new alibis, and keep those that they had.
   prove every absence in scene.absences {
@@ -421,6 +432,7 @@ pub fn Canon.write(edit self, move: Move, is_twist: Bool = false) -> Scene {
 fn Canon.refusal(self, move: Move) -> Refusal? {
   claim (result is none) == @makes_sense(move)
 
+  if move.people().any(person => person >= @headcount) { return :not_arrived }
   on_stage = move.on_stage()
   if Set.of(on_stage).size < on_stage.size { return :same_person }
   match move {
@@ -435,6 +447,7 @@ fn Canon.refusal(self, move: Move) -> Refusal? {
       if Set.of(questions).size < questions.size { return :repeated_question }
       :not_open(try questions.first_where(question => not @is_open(question)))
     }
+    :arrive => if @headcount < full_cast_size { none } else { :no_more_newcomers }
     :open(_, _, _) | :romance(_, _) | :quarrel(_, _) | :wedding(_, _) => none
   }
 }

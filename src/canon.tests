@@ -1,5 +1,5 @@
 import ./plot { Mystery }
-import ./stories { ada, barnaby, clara, open }
+import ./stories { ada, barnaby, clara, horace, open }
 
 test "one revelation answers several questions, and leaves the others open" {
   var canon = Canon()
@@ -131,4 +131,22 @@ test "someone who crept home by a twist has no alibi" {
   }
 
   expect not canon.write(:reveal(ada, [theft])).is_twist()
+}
+
+test "no move can name a newcomer before they arrive, and any can afterward" {
+  var canon = Canon()
+  theft = open(edit canon, :theft, ada)
+  moves: List<Move> = [
+    :open(:murder, horace, []),
+    :open(:theft, ada, [horace]),
+    :clue(theft, horace),
+    :romance(horace, ada),
+    :quarrel(ada, horace),
+    :wedding(ada, horace),
+  ]
+  move = each(moves)
+  expect canon.write(move, is_twist: each(false, true)) fails :not_arrived
+
+  expect canon.write(:arrive).newcomer() == horace
+  expect canon.write(move).move == move
 }

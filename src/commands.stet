@@ -17,7 +17,10 @@ pub table Verb | kind: Kind | operands: Str | effect: Str {
   romance      | :romance   | "NAME NAME"   | "bring two people closer"
   wedding      | :wedding   | "NAME NAME"   | "marry them, best after a long courtship"
   quarrel      | :quarrel   | "NAME NAME"   | "set them at each other's throats"
+  arrive       | :arrive    | ""            | "bring a newcomer into the cast"
 }
+
+pub fn Verb.usage(self) -> Text { "{@name} {@operands}".trim_end() }
 
 pub table Action | effect: Str {
   print          | "send the draft to press, and end the week"
@@ -81,6 +84,7 @@ fn parse_move(game: Game, words: [Str]) -> Move {
     (:romance, [one, other], []) => :romance(one, other)
     (:wedding, [one, other], []) => :wedding(one, other)
     (:quarrel, [one, other], []) => :quarrel(one, other)
+    (:arrive, [], []) => :arrive
     else => fail Mistake.usage(verb)
   }
 }

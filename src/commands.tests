@@ -33,6 +33,7 @@ test "each mistake is named" {
   game = Game(1)
   expect parse(game, each("", "twist", "dance", "print 2", "twist print")) fails :unknown_command
   expect parse(game, "clue 1") fails Mistake.usage(:clue)
+  expect parse(game, "arrive Digby") fails Mistake.usage(:arrive)
   expect parse(game, "murder zebedee") fails :unknown_name
   expect parse(game, "reopen {each(0, -1, 4)}") fails :unknown_question(_)
   expect parse(game, "reopen 1") fails :nobody_accused(_)

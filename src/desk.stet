@@ -1,6 +1,6 @@
 // Shows the writer's own notes, which the readers never see.
 import ./canon { Scene }
-import ./cast { Person }
+import ./cast { Person, full_cast_size }
 import ./commands { Action, Verb }
 import ./game { Game, pages_per_chapter }
 import ./plot { Mystery, Question }
@@ -77,6 +77,9 @@ pub fn show_cast(edit sheet: Sheet, game: Game) {
       lead: "  ",
     )
   }
+
+  to_come = full_cast_size - canon.headcount
+  sheet.say("{to_come.with_noun("newcomer", "newcomers")} may still come.", lead: "  ")
 }
 
 pub fn show_facts(edit sheet: Sheet, game: Game) {
@@ -109,9 +112,9 @@ pub fn show_readers(edit sheet: Sheet, game: Game) {
 
 table favourite_scenes(circle: Circle) -> Str {
   :puzzlers       => "clues and alibis"
-  :romantics      => "romances and weddings"
+  :romantics      => "romances, weddings and arrivals"
   :thrill_seekers => "new mysteries and quarrels"
-  :gossips        => "quarrels and weddings"
+  :gossips        => "quarrels, weddings and arrivals"
 }
 
 const advice: List<Text> = [
@@ -126,9 +129,7 @@ const advice: List<Text> = [
 pub fn show_help(edit sheet: Sheet) {
   sheet.heading("Moves, and how many of a chapter's {pages_per_chapter} pages they take")
   var moves = List<List<Text>>(), actions = List<List<Text>>()
-  for verb in Verb.all {
-    moves.push(["{verb.name} {verb.operands}", "{verb.kind.pages}", verb.effect])
-  }
+  for verb in Verb.all { moves.push([verb.usage(), "{verb.kind.pages}", verb.effect]) }
 
   moves.push(["twist MOVE", "", "let a move contradict the facts, and lose trust"])
   sheet.columns(moves)

@@ -39,5 +39,6 @@ test "a seed starts with the seven that it had before there were newcomers" {
     "  Judith Nettleship, the poor relation, who faints at the smell of violets",
     "  Montague Pargeter, the sea captain, who is too kind by half",
     "  Rosamund Ravenscroft (missing), the nurse, who walks the moor at night",
+    "  9 newcomers may still come.",
   ]
 }

@@ -74,6 +74,7 @@ test "half of the others present are witnesses, and stalling doesn't change who"
 ) {
   var rng = random.new(seed)
   var canon = backstory(seed, edit rng)
+  while victim >= canon.headcount { _ = publish(edit canon, :arrive) }
   others = canon.people().filter(person => person != victim and canon.is_present(person))
   move = mystery(canon, seed, kind, victim)
   expect move is :open(_, _, witnesses)

@@ -19,6 +19,7 @@ pub type Move =
   | romance(Person, Person)
   | quarrel(Person, Person)
   | wedding(Person, Person)
+  | arrive  // Brings in the next newcomer.
 
 pub table Kind | pages: Int {
   open         | 1
@@ -29,6 +30,7 @@ pub table Kind | pages: Int {
   romance      | 1
   quarrel      | 1
   wedding      | 2
+  arrive       | 1
 }
 
 pub fn Move.kind(self) -> Kind {
@@ -41,6 +43,7 @@ pub fn Move.kind(self) -> Kind {
     :romance(_, _) => :romance
     :quarrel(_, _) => :quarrel
     :wedding(_, _) => :wedding
+    :arrive => :arrive
   }
 }
 
@@ -81,9 +84,17 @@ pub fn Move.inquiry(self) -> Question? {
 pub fn Move.on_stage(self) -> List<Person> {
   match self {
     :open(_, victim, witnesses) => witnesses + [victim]
-    :clue(_, _) | :alibi(_, _) | :reopen(_, _) => []
+    :clue(_, _) | :alibi(_, _) | :reopen(_, _) | :arrive => []
     :reveal(culprit, _) => [culprit]
     :romance(one, other) | :quarrel(one, other) | :wedding(one, other) => [one, other]
+  }
+}
+
+// Returns those whom the move names, whether they appear or not.
+pub fn Move.people(self) -> List<Person> {
+  match self {
+    :clue(_, person) | :alibi(_, person) | :reopen(_, person) => [person]
+    else => @on_stage()
   }
 }
 
@@ -92,7 +103,7 @@ pub fn Move.contradicts(self, fact: Fact) -> Bool {
   claim result == match self {
     :open(_, victim, witnesses) => fact.keeps_away(victim)
       or any witness in witnesses { fact.keeps_away(witness) }
-    :clue(_, _) => false
+    :clue(_, _) | :arrive => false
     :alibi(question, suspect) => fact == :guilty(question.crime, suspect)
     :reveal(culprit, questions) => fact.keeps_away(culprit)
       or any question in questions { fact == :innocent(question.crime, culprit) }

@@ -58,6 +58,13 @@ const wedding_scenes: List<Text> = [
   "Bells! <one> and <other> are married in a thunderstorm, and even the sexton weeps.",
 ]
 
+const arrival_scenes: List<Text> = [
+  "A fly from the station sets down <one> and eleven trunks.",
+  "A knock at midnight! It is <one>, wet through, with a letter of introduction.",
+  "A carriage loses a wheel at the gates, and <one> must be asked to stay.",
+  "There is one too many at dinner. It proves to be <one>.",
+]
+
 // Returns the summary of one of the canon's scenes.
 pub fn Serial.scene(self, canon: Canon, scene: Scene) -> Text {
   action = match scene.move {
@@ -74,6 +81,7 @@ pub fn Serial.scene(self, canon: Canon, scene: Scene) -> Text {
     :romance(one, other) => @stock_scene(romance_scenes, canon, scene, one, other)
     :quarrel(one, other) => @stock_scene(quarrel_scenes, canon, scene, one, other)
     :wedding(one, other) => @stock_scene(wedding_scenes, canon, scene, one, other)
+    :arrive => @arrival(canon, scene)
   }
 
   var sentences = List<Text>()
@@ -146,6 +154,12 @@ fn Serial.opening(self, crime: Crime, witnesses: [Person]) -> Text {
   text = @about_victim(@case(crime).opening, crime)
   if witnesses.is_empty() { return text }
   "{text} {@names(witnesses)}, in plain view throughout, cannot be behind it."
+}
+
+fn Serial.arrival(self, canon: Canon, scene: Scene) -> Text {
+  character = @cast.characters[scene.newcomer()]
+  entrance = @stock_scene(arrival_scenes, canon, scene, scene.newcomer())
+  "{entrance} {character.name} {character.surname}, the {character.role}, has come from far away, and {character.habit}."
 }
 
 fn Serial.revelation(

@@ -65,6 +65,8 @@ test "a summary names the people that the move was about" {
     (:romance(4, 5), [4, 5]),
     (:quarrel(5, 6), [5, 6]),
     (:wedding(4, 6), [4, 6]),
+    (:arrive, [7]),
+    (:arrive, [8]),
   ]
   for (move, people) in moves {
     expect named_in(serial, told(serial, edit canon, move)) == people
@@ -90,6 +92,7 @@ test "every blank in every template is filled" {
     _ = canon.write(:romance(ada, clara))
     _ = canon.write(:wedding(ada, clara))
     _ = canon.write(:quarrel(ada, clara))
+    _ = canon.write(:arrive)
     question = open(edit canon, mystery, ada)
     _ = canon.write(:clue(question, clara))
     _ = canon.write(:alibi(question, clara))

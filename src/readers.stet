@@ -27,15 +27,16 @@ pub table is_favourite(circle: Circle, mystery: Mystery) -> Bool {
 
 // How much a circle enjoys a kind of scene for its own sake. A revelation has to earn its points.
 table taste(circle: Circle, kind: Kind) -> Int {
-  :puzzlers       | :clue or :alibi      => 3
-  :romantics      | :romance             => 8
-  :romantics      | :wedding             => 12
-  :thrill_seekers | :open or :reopen     => 8
-  :thrill_seekers | :quarrel             => 4
-  :gossips        | :quarrel or :wedding => 7
-  :gossips        | :romance             => 3
-  _               | :open or :reopen     => 2
-  _               | _                    => 0
+  :puzzlers       | :clue or :alibi                 => 3
+  :romantics      | :romance                        => 8
+  :romantics      | :wedding                        => 12
+  :romantics      | :arrive                         => 4
+  :thrill_seekers | :open or :reopen                => 8
+  :thrill_seekers | :quarrel                        => 4
+  :gossips        | :quarrel or :wedding or :arrive => 7
+  :gossips        | :romance                        => 3
+  _               | :open or :reopen                => 2
+  _               | _                               => 0
 }
 
 pub type Stance = hooked | impatient | forgotten
@@ -80,6 +81,7 @@ pub table Topic | summary: Str              | trust: Int {
   quarrel       | "a good row"              | 0
   wedding       | "a wedding at last"       | 0
   hasty_wedding | "a wedding of strangers"  | 0
+  arrival       | "a new face"              | 0
   fair          | "a fair answer"           | 2
   unfair        | "an answer with no clues" | -5
   cheer         | "it all fits!"            | 0
@@ -115,6 +117,7 @@ fn Circle.feelings_about(self, canon: Canon, scene: Scene) -> List<Feeling> {
     :reveal(culprit, questions) => @judge_revelation(canon, scene.chapter, culprit, questions)
     :romance(one, other) => [Feeling { topic: :romance, subject: :people([one, other]), points }]
     :quarrel(one, other) => [Feeling { topic: :quarrel, subject: :people([one, other]), points }]
+    :arrive => [Feeling { topic: :arrival, subject: :people([scene.newcomer()]), points }]
     :wedding(one, other) => {
       subject = Subject.people([one, other])
       courtship = min(courtship_before(canon, scene, one, other), 3)

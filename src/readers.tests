@@ -120,3 +120,13 @@ test "a wedding pays for up to three of the couple's romances" {
   canon.end_chapter()
   expect romantic_points(edit canon, :wedding(ada, barnaby)) == points
 }
+
+test "an arrival pleases Gossips like a quarrel, Romantics like half a romance, and less each time" {
+  var canon = Canon()
+  for points in [[0, 4, 0, 7], [0, 2, 0, 3], [0, 1, 0, 2]] {
+    scene = canon.write(:arrive)
+    expect Circle.all.map(
+      circle => circle.feelings_about(canon, scene).sum(feeling => feeling.points)
+    ) == points
+  }
+}

@@ -1,12 +1,13 @@
 // The conversation with the player: a line comes in, and a sheet of lines goes out.
 import ./canon { Refusal }
+import ./cast { newcomer_count }
 import ./commands { Action, Mistake }
 import ./desk
 import ./ending { never_answered, show_ending }
 import ./game { DeskError, Ending, Game, pages_per_chapter }
 import ./letters { Postbag }
 import ./magazine
-import ./prose { Serial, listed }
+import ./prose { listed }
 import ./sheet { Sheet }
 
 pub type Session { pub readonly game: Game, postbag: Postbag = Postbag(), has_quit: Bool = false }
@@ -57,7 +58,7 @@ pub fn Session.respond(edit self, line: Str) -> Sheet {
       sheet.say(
         match e {
           Mistake(mistake) => explain_mistake(@game, mistake)
-          Refusal(refusal) => explain_refusal(@game.serial, refusal)
+          Refusal(refusal) => explain_refusal(@game, refusal)
           DeskError(problem) => explain_desk_error(problem)
         },
         lead: "  ! ",
@@ -130,17 +131,21 @@ fn Session.finish_reply(self, edit sheet: Sheet) {
   sheet.say("[{place}: {room}]")
 }
 
+fn ask_who(game: Game) -> Text {
+  "Who? The cast are {game.serial.names(game.manuscript().people())}."
+}
+
 fn explain_mistake(game: Game, mistake: Mistake) -> Text {
   match mistake {
     :unknown_command => "That isn't a command. Type `help` for the list."
-    :usage(verb) => "Write it as `{verb.name} {verb.operands}`."
-    :unknown_name => "Who? The cast are {game.serial.names(game.manuscript().people())}."
+    :usage(verb) => "Write it as `{verb.usage()}`."
+    :unknown_name => ask_who(game)
     :unknown_question(number) => "There is no question #{number}."
     :nobody_accused(question) => "Nobody stands accused of {game.serial.label(question)}."
   }
 }
 
-fn explain_refusal(serial: Serial, refusal: Refusal) -> Text {
+fn explain_refusal(game: Game, refusal: Refusal) -> Text {
   match refusal {
     :same_person => "That takes two different people."
     :no_questions => "Say which questions it answers, as in `reveal NAME 1 2`."
@@ -148,7 +153,10 @@ fn explain_refusal(serial: Serial, refusal: Refusal) -> Text {
     :repeated_question => "Name each question only once."
     :already_cleared => "They have been cleared of that already."
     :no_confession => "There is no such confession to take back."
-    :contradicts(facts) => "You have written that {listed(facts.map(published => serial.fact(published)))}. To contradict that, put `twist` before the move. It will cost your readers' trust."
+    :not_arrived => ask_who(game)
+    :no_more_newcomers =>
+      "All {newcomer_count} newcomers have arrived, and the house has no room for more."
+    :contradicts(facts) => "You have written that {listed(facts.map(published => game.serial.fact(published)))}. To contradict that, put `twist` before the move. It will cost your readers' trust."
     :needless_twist => "That contradicts nothing, so write it without `twist`."
   }
 }

@@ -208,3 +208,46 @@ test "the desk and `readers` say that a question is forgotten just when its answ
   for line in ["reveal Montague 2", "print"] { _ = session.respond(line) }
   expect session.game.readership[3].trust == if is_forgotten { 50 } else { 52 }
 }
+
+// The first to arrive with seed 1.
+fn newcomer() -> Text { Game(1).serial.cast.name(7) }
+
+// Plays seed 1, and returns the initial of each person that `cast` then lists.
+fn initials_after(lines: [Str]) -> List<u8> {
+  var session = Session(1)
+  for line in lines { _ = session.respond(line) }
+  session.respond("cast").lines.filter(line => line.contains(", the ")).map(line => line[2])
+}
+
+test "an undone arrival leaves no trace, and the same newcomer comes again" {
+  moves: List<Str> = ["arrive", "undo"]
+  expect initials_after(moves).size == 7
+  expect last_reply(moves + ["{each("haunt", "twist haunt")} {newcomer()}"]).starts_with(
+    "! Who? The cast are Ambrose, Digby, Edmund, Georgiana, Judith, Montague and Rosamund."
+  )
+
+  expect last_reply(["arrive"]).contains(newcomer())
+  expect last_reply(moves + ["arrive"]) == last_reply(["arrive"])
+  expect initials_after(moves + ["arrive"]).size == 8
+  expect last_reply(moves + ["arrive", "cast"]).contains("8 newcomers may still come.")
+  expect last_reply(["arrive", "haunt {newcomer()}"]).starts_with("Draft: ")
+}
+
+test "nine newcomers may come, and a tenth is refused" {
+  chapter: List<Str> = ["arrive", "arrive", "arrive", "print"]
+  moves = chapter + chapter + chapter
+  initials = initials_after(moves)
+  expect initials.size == 16 and Set.of(initials).size == 16
+  expect last_reply(moves + ["cast"]).contains(" 0 newcomers may still come.")
+
+  refusal = last_reply(moves + [each("arrive", "twist arrive")])
+  expect refusal.starts_with("! All 9 newcomers have arrived")
+  expect refusal.contains("[Chapter 12 ") and refusal.ends_with("3 pages left]")
+}
+
+test "`help` and `readers` tell of arrivals" {
+  expect last_reply(["help"]).contains("bring a newcomer into the cast")
+  expect last_reply(["arrive Digby"]).starts_with("! Write it as `arrive`.")
+  expect last_reply(["readers"]).split_text("They like").map(part => part.contains("arrivals"))
+    == [false, false, true, false, true]
+}

@@ -30,6 +30,7 @@ table from_the_vicar(topic: Topic) -> [Text; 2] {
   :quarrel       => ["I note that <it> now have a motive apiece.", "I commend the Beatitudes to <it>."]
   :wedding       => ["I observe that <it> cannot now testify against each other.", "The wedding of <it> appears to be in order."]
   :hasty_wedding => ["When, pray, were the banns read for <it>?", "I find no record that <it> were ever courting."]
+  :arrival       => ["I have looked up the train that brought <it>. It exists.", "I have made out a fresh card for <it>."]
   :fair          => ["I looked back for the evidence on <it>, and there it was. Well played.", "I solved <it> by pure reason, as my wife will confirm."]
   :unfair        => ["Not one prior clue supports your answer to <it>. I have checked twice.", "Your answer to <it> was not deduced. It was announced."]
   :cheer         => ["One key to every lock, and it was <it>! I rang the church bell.", "So <it> accounts for all of it. I have not been so happy since Cambridge."]
@@ -49,6 +50,7 @@ table from_miss_dove(topic: Topic) -> [Text; 2] {
   :quarrel       => ["Anyone can see that <it> adore each other.", "Do let <it> make it up."]
   :wedding       => ["<it>, at last! I wept until the print ran.", "I enclose a fish slice for <it>. Please see that they get it."]
   :hasty_wedding => ["<it>? But they have hardly so much as sighed!", "You married <it> as one might post a parcel."]
+  :arrival       => ["Is <it> spoken for? I ask on behalf of a friend.", "I am certain that <it> has a secret sorrow. Do say so."]
   :fair          => ["My heart knew the truth about <it> all along.", "Now that you have explained <it>, I can take a little broth."]
   :unfair        => ["You gave us no warning about <it>, not so much as a guilty blush.", "I do not believe a word of your answer to <it>."]
   :cheer         => ["<it>, behind all of it! I screamed so that Papa came with the poker.", "To think that <it> did all that, and with such a profile! Bravo!"]
@@ -68,6 +70,7 @@ table from_wilf(topic: Topic) -> [Text; 2] {
   :quarrel       => ["Let <it> have it out with cutlasses.", "We played <it> in the yard and I have lost a tooth."]
   :wedding       => ["Did <it> have a cake. You dont say.", "Now <it> are wed can we get on."]
   :hasty_wedding => ["Two whole pages on <it> and not one explosion.", "Since when are <it> soppy on each other."]
+  :arrival       => ["Who is <it> and when do they get murdered.", "Ginger says <it> wont last a fortnight."]
   :fair          => ["I KNEW it about <it>. Ginger owes me tuppence.", "So thats how they done <it>. Am going to try it."]
   :unfair        => ["You just made that up about <it>.", "That answer to <it> is a swizz."]
   :cheer         => ["<it> done the LOT!! I cheered and dropped the eggs.", "All of it <it>! Best one ever. When is the hanging."]
@@ -87,6 +90,7 @@ table from_the_cook(topic: Topic) -> [Text; 2] {
   :quarrel       => ["<it>, going at it like fishwives! It did me good.", "There is more between <it> than you are letting on."]
   :wedding       => ["<it>, and not before time. I shall be counting the months.", "We drank to <it> in the cooking sherry."]
   :hasty_wedding => ["<it>, all of a sudden? We know what that means.", "I give <it> until Michaelmas."]
+  :arrival       => ["Nobody comes all that way for the air. Keep an eye on <it>.", "My sister was in service with <it>, and could tell you things."]
   :fair          => ["I said how it would be with <it>. Ask anybody.", "So that's <it> out in the open, and done to a turn."]
   :unfair        => ["You had that answer to <it> out of a tin.", "I heard no whisper of that about <it>, and I hear everything."]
   :cheer         => ["<it>, with a finger in every pie! We banged the saucepans.", "All that was <it>! The whole kitchen stood and clapped."]
