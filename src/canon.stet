@@ -45,6 +45,7 @@ pub spec fn Scene.states(self, fact: Fact) -> Bool {
     :guilty(crime, person) => @move is :reveal(culprit, questions)
       and culprit == person
       and any question in questions { question.crime == crime }
+    :far_away(person, until) => @move is :arrive and @introduces == person and until == @position
   }
 }
 
@@ -73,7 +74,8 @@ fn Scene.establishes(self) -> List<Fact> {
       + @absences.map(absence => Fact.innocent(absence.crime, absence.person))
     :reopen(crime, accused) => [:innocent(crime, accused)]
     :wedding(one, other) => [:married(one, other)]
-    :clue(_, _) | :romance(_, _) | :quarrel(_, _) | :arrive => []
+    :arrive => [:far_away(@newcomer(), @position)]
+    :clue(_, _) | :romance(_, _) | :quarrel(_, _) => []
   }
 }
 
@@ -239,8 +241,8 @@ pub spec fn Canon.makes_sense(self, move: Move) -> Bool {
   match move {
     :open(_, victim, witnesses) => (witnesses + [victim]).all_distinct(person => person)
     :clue(question, _) => awaits_answer(question, @scenes)
-    :alibi(question, suspect) =>
-      awaits_answer(question, @scenes) and not @holds(:innocent(question.crime, suspect))
+    :alibi(question, suspect) => awaits_answer(question, @scenes)
+      and every published in @facts { not published.fact.rules_out(question.crime, suspect) }
     :reveal(_, questions) => questions.size > 0
       and questions.all_distinct(question => question)
       and every question in questions { awaits_answer(question, @scenes) }
@@ -439,7 +441,7 @@ fn Canon.refusal(self, move: Move) -> Refusal? {
     :clue(question, _) => if @is_open(question) { none } else { :not_open(question) }
     :alibi(question, suspect) => {
       if not @is_open(question) { return :not_open(question) }
-      if @holds(:innocent(question.crime, suspect)) { :already_cleared } else { none }
+      if @is_cleared(question.crime, suspect) { :already_cleared } else { none }
     }
     :reopen(crime, accused) => if @holds(:guilty(crime, accused)) { none } else { :no_confession }
     :reveal(_, questions) => {
@@ -456,7 +458,7 @@ fn Canon.question_raised_by(self, move: Move) -> Question? {
   crime = match move {
     :open(mystery, victim, _) => {
       nth = @scenes.count(scene => scene.move is :open(earlier, _, _) and earlier == mystery)
-      Crime { mystery, nth, victim }
+      Crime { mystery, nth, victim, position: @scenes.size }
     }
     :reopen(unsolved, _) => unsolved
     else => return none
@@ -531,9 +533,13 @@ pub fn Canon.is_present(self, person: Person) -> Bool {
     and not @facts.any(published => published.fact is :missing(crime) and crime.victim == person)
 }
 
+fn Canon.is_cleared(self, crime: Crime, person: Person) -> Bool {
+  @facts.any(published => published.fact.rules_out(crime, person))
+}
+
 // Returns those who could confess to a crime without a twist.
 pub fn Canon.suspects(self, crime: Crime) -> List<Person> {
-  @people().filter(person => @is_present(person) and not @holds(:innocent(crime, person)))
+  @people().filter(person => @is_present(person) and not @is_cleared(crime, person))
 }
 
 pub fn Canon.culprit(self, crime: Crime) -> Person? {

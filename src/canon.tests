@@ -150,3 +150,20 @@ test "no move can name a newcomer before they arrive, and any can afterward" {
   expect canon.write(:arrive).newcomer() == horace
   expect canon.write(move).move == move
 }
+
+test "a newcomer is cleared of the crimes on earlier pages, even once they're reopened" {
+  var canon = Canon()
+  solved = open(edit canon, :theft, ada)
+  _ = canon.write(:reveal(clara, [solved]))
+  before = open(edit canon, :theft, ada)
+  _ = canon.write(:arrive)
+  after = open(edit canon, :theft, ada)
+  reopened = canon.write(:reopen(solved.crime, clara), is_twist: true).opened()
+
+  earlier = each(before, reopened)
+  expect not canon.suspects(earlier.crime).has(horace)
+  expect canon.write(:alibi(earlier, horace)) fails :already_cleared
+  expect canon.write(:reveal(horace, [after, earlier])) fails :contradicts(_)
+  expect canon.suspects(after.crime).has(horace)
+  expect not canon.write(:reveal(horace, [after])).is_twist()
+}

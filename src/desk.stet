@@ -1,6 +1,6 @@
 // Shows the writer's own notes, which the readers never see.
 import ./canon { Scene }
-import ./cast { Person, full_cast_size }
+import ./cast { Person, full_cast_size, newcomer_count }
 import ./commands { Action, Verb }
 import ./game { Game, pages_per_chapter }
 import ./plot { Mystery, Question }
@@ -122,6 +122,7 @@ const advice: List<Text> = [
   "A clue jogs their memory. An alibi for someone you've pointed at renews their patience.",
   "An answer earns credit for up to {max_credit} clues against its culprit from earlier chapters. The desk marks those with *, and clues in the draft with +.",
   "Readers cheer when one revelation fairly answers several questions.",
+  "Up to {newcomer_count} newcomers may arrive. Each was far away until then, so only a twist can unmask them for an earlier crime.",
   "Lost trust costs sales every week, and fair answers win it back.",
   "You earn a shilling for each {purse.copies_per_shilling} copies, and the rent is {purse.rent}s. Two weeks running in debt, and you're out.",
 ]

@@ -2,11 +2,13 @@
 import random
 import ./session { Session }
 
-// Crimes go by the number of the first question about them, and facts are words such as "dead 3".
+// Crimes go by the number of the first question about them, and facts are words such as "dead (3)".
 data Model {
   crimes: List<Int> = [],  // One for each question.
   open: List<Int> = [],
   facts: List<Text> = [],
+  // How many there were when each person came.
+  questions_before: List<Int> = [0, 0, 0, 0, 0, 0, 0],
 }
 
 data Step { verb: Text, people: List<Int>, numbers: List<Int> }
@@ -18,15 +20,23 @@ fn Model.ask(edit self, crime: Int) {
   @open.push(@crimes.size)
 }
 
+// Returns the facts that would clear someone of a question's crime, if they stood.
+fn Model.alibis(self, person: Int, number: Int) -> List<Text> {
+  crime = @crimes[number - 1]
+  var alibis: List<Text> = ["innocent ({person}) #{crime}."]
+  if crime <= @questions_before[person] { alibis.push("far away ({person})") }
+  alibis
+}
+
 fn Model.contradicted(self, step: Step) -> List<Text> {
   var starts = List<Text>()
   for person in step.people {
     if step.verb != "clue" and step.verb != "alibi" {
-      starts += ["dead {person}", "missing {person}"]
+      starts += ["dead ({person})", "missing ({person})"]
     }
 
     if step.verb == "reveal" {
-      starts += step.numbers.map(number => "innocent {person} #{@crimes[number - 1]}.")
+      starts += step.numbers.flat_map(number => @alibis(person, number))
     }
   }
 
@@ -38,7 +48,7 @@ fn Model.contradicted(self, step: Step) -> List<Text> {
 }
 
 fn is_marriage_of(fact: Str, person: Int) -> Bool {
-  fact.starts_with("married") and fact.contains("{person}")
+  fact.starts_with("married") and fact.contains("({person})")
 }
 
 fn Model.apply(edit self, step: Step, witnesses: [Int]) {
@@ -48,48 +58,56 @@ fn Model.apply(edit self, step: Step, witnesses: [Int]) {
     victim = step.people[0]
     crime = @crimes.size + 1
     @ask(crime)
-    @facts += (witnesses + [victim]).map(person => "innocent {person} #{crime}.")
-    if step.verb == "vanish" { @facts.push("missing {victim} #{crime}.") }
+    @facts += (witnesses + [victim]).map(person => "innocent ({person}) #{crime}.")
+    if step.verb == "vanish" { @facts.push("missing ({victim}) #{crime}.") }
     if step.verb == "murder" {
       @facts.retain(fact => not is_marriage_of(fact, victim))
-      @facts.push("dead {victim}")
+      @facts.push("dead ({victim})")
     }
   }
 
-  if step.verb == "wedding" { @facts.push("married {step.people}") }
+  if step.verb == "wedding" { @facts.push("married ({step.people[0]}) ({step.people[1]})") }
+  if step.verb == "arrive" {
+    @facts.push("far away ({@questions_before.size})")
+    @questions_before.push(@crimes.size)
+  }
+
   for number in step.numbers {
     crime = @crimes[number - 1]
-    if step.verb == "alibi" { @facts.push("innocent {step.people[0]} #{crime}.") }
+    if step.verb == "alibi" { @facts.push("innocent ({step.people[0]}) #{crime}.") }
     if step.verb == "reopen" {
-      @facts.push("innocent {overturned[0].last_bytes(1)} #{crime}.")
+      accused = overturned[0].trim_prefix("guilty #{crime}. ")
+      @facts.push("innocent {accused} #{crime}.")
       @ask(crime)
     }
 
     if step.verb == "reveal" {
       @open.retain(other => other != number)
-      for person in 0..7 {
-        if not @facts.has("missing {person} #{crime}.") { continue }
+      for person in 0..@questions_before.size {
+        if not @facts.has("missing ({person}) #{crime}.") { continue }
         for later in @crimes.filter(other => other > crime) {
-          @facts.push_unique("innocent {person} #{later}.")
+          @facts.push_unique("innocent ({person}) #{later}.")
         }
       }
 
       @facts.retain(fact => not (fact.starts_with("missing") and fact.ends_with("#{crime}.")))
-      @facts.push("guilty #{crime}. {step.people[0]}")
+      @facts.push("guilty #{crime}. ({step.people[0]})")
     }
   }
 }
 
 fn Model.makes_sense(self, step: Step) -> Bool {
   if step.verb == "reopen" { return not @contradicted(step).is_empty() }
+  if step.verb == "arrive" { return @questions_before.size < 16 }
+  if step.people.any(person => person >= @questions_before.size) { return false }
   step.numbers.all(number => {
     @open.has(number)
       and not (step.verb == "alibi"
-        and @facts.has("innocent {step.people[0]} #{@crimes[number - 1]}."))
+        and @alibis(step.people[0], number).any(fact => @facts.has(fact)))
   })
 }
 
-fn random_step(edit rng: random.Rng, question_count: Size) -> Step {
+fn random_step(edit rng: random.Rng, model: Model) -> Step {
   shapes: List<(Text, Size, Size)> = [
     (mysteries[rng.below(5)], 1, 0),
     ("clue", 1, 1),
@@ -100,12 +118,14 @@ fn random_step(edit rng: random.Rng, question_count: Size) -> Step {
     ("romance", 2, 0),
     ("quarrel", 2, 0),
     ("wedding", 2, 0),
+    ("arrive", 0, 0),
   ]
   (verb, people, numbers) = shapes[rng.below(shapes.size)]
+  with_next_newcomer = min(model.questions_before.size + 1, 16)
   Step {
     verb,
-    people: rng.sample(List.filled_by(7, at => Int(at)), people),
-    numbers: rng.sample(List.filled_by(question_count, at => at + 1), numbers),
+    people: rng.sample(List.filled_by(with_next_newcomer, at => Int(at)), people),
+    numbers: rng.sample(List.filled_by(model.crimes.size, at => at + 1), numbers),
   }
 }
 
@@ -124,7 +144,7 @@ fn backstory_model(session: Session) -> Model {
 }
 
 fn try_random_move(edit session: Session, edit model: Model, edit rng: random.Rng) {
-  step = random_step(edit rng, model.crimes.size)
+  step = random_step(edit rng, model)
   try_move(edit session, edit model, step, is_twist: rng.below(2) == 0)
 }
 
@@ -245,6 +265,21 @@ test "the run changes only as the printed memos say" (seed: u64) {
     }
 
     chapter += 1
+  }
+}
+
+test "nobody is shown anywhere before they arrive" (seed: u64) {
+  var session = Session(seed), rng = random.new(seed)
+  var model = backstory_model(session), shown = words_of(session.welcome().lines)
+  while session.ending() is none {
+    while session.game.pages_left() > 0 { try_random_move(edit session, edit model, edit rng) }
+    for line in ["cast", "facts", "haunt zebedee", "print"] {
+      shown += session.respond(line).lines.join(" ")
+    }
+
+    for stranger in session.game.serial.cast.characters[model.questions_before.size..] {
+      expect not shown.contains(stranger.name) and not shown.contains(stranger.surname)
+    }
   }
 }
 

@@ -5,7 +5,8 @@ import ./cast { Person }
 pub type Mystery = murder | disappearance | theft | blackmail | haunting
 
 // `nth` counts the earlier crimes of the same kind, so no two crimes in a story are equal.
-pub data Crime { mystery: Mystery, nth: Size, victim: Person }
+// `position` is that of the scene in which it's done.
+pub data Crime { mystery: Mystery, nth: Size, victim: Person, position: Size }
 
 // Asks who committed a crime. Questions are numbered from 1, in the order they're opened.
 pub data Question { number: Int, crime: Crime, opened_in: Int }
@@ -53,6 +54,13 @@ pub type Fact =
   | married(Person, Person)  // Until death parts them.
   | innocent(Crime, Person)
   | guilty(Crime, Person)
+  | far_away(Person, until: Size)  // They arrived in the scene at this position.
+
+// Whether the fact says that the person can't be behind the crime.
+pub fn Fact.rules_out(self, crime: Crime, person: Person) -> Bool {
+  self == :innocent(crime, person)
+    or (self is :far_away(newcomer, until) and newcomer == person and crime.position < until)
+}
 
 pub spec fn Fact.keeps_away(self, person: Person) -> Bool {
   self == :dead(person) or (self is :missing(crime) and crime.victim == person)
@@ -106,7 +114,7 @@ pub fn Move.contradicts(self, fact: Fact) -> Bool {
     :clue(_, _) | :arrive => false
     :alibi(question, suspect) => fact == :guilty(question.crime, suspect)
     :reveal(culprit, questions) => fact.keeps_away(culprit)
-      or any question in questions { fact == :innocent(question.crime, culprit) }
+      or any question in questions { fact.rules_out(question.crime, culprit) }
     :reopen(crime, accused) => fact == :guilty(crime, accused)
     :romance(one, other) | :quarrel(one, other) => fact.keeps_away(one) or fact.keeps_away(other)
     :wedding(one, other) => fact.keeps_away(one)
@@ -124,6 +132,9 @@ pub fn Move.contradicts(self, fact: Fact) -> Bool {
       and culprit == person
       and questions.any(question => question.crime == crime)
     :guilty(crime, person) => @clears(crime, person)
+    :far_away(person, until) => self is :reveal(culprit, questions)
+      and culprit == person
+      and questions.any(question => question.crime.position < until)
   }
 }
 
@@ -146,6 +157,6 @@ pub fn Move.ends(self, fact: Fact) -> Bool {
     :missing(crime) =>
       self is :reveal(_, questions) and questions.any(question => question.crime == crime)
     :married(one, other) => self is :open(:murder, victim, _) and (victim == one or victim == other)
-    :dead(_) | :innocent(_, _) | :guilty(_, _) => false
+    :dead(_) | :innocent(_, _) | :guilty(_, _) | :far_away(_, _) => false
   }
 }

@@ -212,6 +212,7 @@ fn Serial.excuse(self, fact: Fact) -> Text {
     :innocent(crime, person) =>
       "{@cast.name(person)}'s innocence of {@case(crime).label} was a sham."
     :guilty(crime, person) => "{@cast.name(person)}'s confession about {@case(crime).label} was a lie, told to shield another."
+    :far_away(person, _) => "{@cast.name(person)} was here all along, in disguise."
   }
 }
 
@@ -220,7 +221,7 @@ fn Serial.aftermath(self, scene: Scene, ended: Fact) -> Text? {
     :missing(crime) if scene.absences.any(absence => absence.person == crime.victim) => "{@cast.name(crime.victim)} is brought home, thinner but alive, and cannot be behind any crime done in the meantime."
     :missing(crime) => "{@cast.name(crime.victim)} is brought home, thinner but alive."
     :married(one, other) => "So death parts {@names([one, other])}."
-    :dead(_) | :innocent(_, _) | :guilty(_, _) => none
+    :dead(_) | :innocent(_, _) | :guilty(_, _) | :far_away(_, _) => none
   }
 }
 
@@ -231,6 +232,7 @@ pub fn Serial.fact(self, published: Published) -> Text {
     :married(one, other) => "{@names([one, other])} are married"
     :innocent(crime, person) => "{@cast.name(person)} was not behind {@case(crime).label}"
     :guilty(crime, person) => "{@cast.name(person)} was behind {@case(crime).label}"
+    :far_away(person, _) => "{@cast.name(person)} was far away until arriving"
   }
 
   "{statement} (ch. {published.chapter})"

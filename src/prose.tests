@@ -111,7 +111,8 @@ test "no two crimes share a name or a question's wording, whoever their victims 
   for mystery in Mystery.all {
     for nth in 0..most_crimes {
       for victim in everyone() {
-        question = Question { number: 1, crime: Crime { mystery, nth, victim }, opened_in: 9 }
+        crime = Crime { mystery, nth, victim, position: nth }
+        question = Question { number: 1, crime, opened_in: 9 }
         for words in [serial.label(question), serial.question(question)] {
           expect crime_called.get_or_insert(words, (mystery, nth)) == (mystery, nth)
         }
@@ -125,7 +126,7 @@ test "nobody confesses to a crime under another one's name" {
   mystery = each(Mystery.all)
   questions = List.filled_by(most_crimes, nth => Question {
     number: nth + 1,
-    crime: Crime { mystery, nth, victim: ada },
+    crime: Crime { mystery, nth, victim: ada, position: nth },
     opened_in: 9,
   })
 

@@ -251,3 +251,37 @@ test "`help` and `readers` tell of arrivals" {
   expect last_reply(["readers"]).split_text("They like").map(part => part.contains("arrivals"))
     == [false, false, true, false, true]
 }
+
+test "a newcomer is no suspect for the crimes before their arrival" {
+  questions = last_reply(["desk"]).cut_text("[Chapter").0.trim()
+  expect last_reply(["arrive", "desk"]).contains(questions)
+  expect last_reply(["arrive", "reveal {newcomer()} 1"])
+    .starts_with("! You have written that {newcomer()} was far away until arriving (ch. 9). ")
+  expect last_reply(["arrive", "alibi 1 {newcomer()}"])
+    .starts_with("! They have been cleared of that already.")
+}
+
+// Plays seed 1, and returns how much trust each circle loses when the draft is then printed.
+fn trust_lost(lines: [Str]) -> List<Int> {
+  var session = Session(1)
+  for line in lines { _ = session.respond(line) }
+  session.game.print().reactions.map(reaction => reaction.before.trust - reaction.after.trust)
+}
+
+test "one twist unmasks a newcomer for several earlier crimes, at one price" {
+  name = newcomer()
+  moves: List<Str> = [
+    "arrive",
+    "clue 1 {name}",
+    "clue 2 {name}",
+    "print",
+    "twist reveal {name} 1 2",
+  ]
+  summary = last_reply(moves)
+  expect summary.starts_with("Draft: A TWIST! {name} was here all along, in disguise. ")
+  expect summary.count("The proof: ") == 2 and summary.count("(ch. 9)") == 2
+  expect trust_lost(moves) == [12, 8, 3, 6]
+
+  facts = last_reply(moves + ["print", "facts"])
+  expect not facts.contains("far away")
+}
