@@ -2,7 +2,7 @@
 // mustn't.
 import random
 import ./canon { Canon }
-import ./cast { Person }
+import ./cast { Person, full_cast_size }
 import ./game { Game }
 import ./generator
 import ./plot { Move, Mystery, Question }
@@ -33,8 +33,13 @@ fn career(writer: Writer, seed: u64) -> Game {
 
 fn next_move(writer: Writer, game: Game, edit rng: random.Rng) -> Move {
   canon = game.manuscript()
+  present = canon.people().filter(person => canon.is_present(person))
+  if present.size < 4 and canon.headcount < full_cast_size { return :arrive }
+
+  // A question with no suspect left is lost to a writer who won't twist.
   open = canon.unanswered()
-  pair = rng.sample(canon.people().filter(person => canon.is_present(person)), 2)
+    .filter(question => writer is :twister or not canon.suspects(question.crime).is_empty())
+  pair = rng.sample(present, 2)
   kind = [Mystery.theft, Mystery.blackmail, Mystery.haunting][rng.below(3)]
   mystery = generator.mystery(canon, game.seed, kind, pair[0])
   filler: Move = if canon.scenes.size % 2 == 0 {
@@ -81,7 +86,7 @@ fn best_villain(canon: Canon, question: Question) -> Person {
   canon.suspects(question.crime).max_by(person => {
     canon.unanswered().count(other => canon.suspects(other.crime).has(person))
       + credit(canon, question, person, canon.chapter + 1)
-  }) else panic("these writers leave every question a suspect")
+  }) else panic("these writers pass over a question with no suspect")
 }
 
 fn twenty_careers(writer: Writer) -> List<Game> {
@@ -93,6 +98,7 @@ fn twenty_careers(writer: Writer) -> List<Game> {
 test "fair play usually pays the rent, and tying questions together pays better" {
   planned = twenty_careers(:planner)
   plodded = twenty_careers(:plodder)
+  expect planned.all(game => not game.published.scenes.any(scene => scene.is_twist()))
   expect planned.count(game => game.ending() == :completed) >= 16
   expect plodded.count(game => game.ending() == :completed) >= 10
   expect planned.sum(game => game.purse.shillings) > 2 * plodded.sum(game => game.purse.shillings)

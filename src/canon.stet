@@ -46,6 +46,8 @@ pub spec fn Scene.states(self, fact: Fact) -> Bool {
       and culprit == person
       and any question in questions { question.crime == crime }
     :far_away(person, until) => @move is :arrive and @introduces == person and until == @position
+    :gaoled(person, since) =>
+      @move is :reveal(culprit, _) and culprit == person and since == @position
   }
 }
 
@@ -72,6 +74,7 @@ fn Scene.establishes(self) -> List<Fact> {
     :alibi(question, suspect) => [:innocent(question.crime, suspect)]
     :reveal(culprit, questions) => questions.map(question => Fact.guilty(question.crime, culprit))
       + @absences.map(absence => Fact.innocent(absence.crime, absence.person))
+      + [Fact.gaoled(culprit, @position)]
     :reopen(crime, accused) => [:innocent(crime, accused)]
     :wedding(one, other) => [:married(one, other)]
     :arrive => [:far_away(@newcomer(), @position)]
@@ -134,7 +137,7 @@ pub type Canon {
       }
     }
   }
-  // Nobody is dead and missing at once, or missing twice over.
+  // Nobody is two of dead, missing and in gaol, or one of those twice over.
   claim every person: Person {
     every one in @facts {
       every other in @facts {
@@ -324,7 +327,7 @@ pub fn Canon.write(edit self, move: Move, is_twist: Bool = false) -> Scene {
     }
   }
 
-  // Without a twist, the dead and the missing take no part in any scene.
+  // Without a twist, the dead, the missing and prisoners take no part in any scene.
   claim if succeeds and not is_twist {
     match move {
       :open(_, victim, witnesses) => (old self).is_present(victim)
@@ -530,7 +533,12 @@ pub fn Canon.is_present(self, person: Person) -> Bool {
   claim result == every published in @facts { not published.fact.keeps_away(person) }
 
   not @holds(:dead(person))
+    and not @is_in_gaol(person)
     and not @facts.any(published => published.fact is :missing(crime) and crime.victim == person)
+}
+
+pub fn Canon.is_in_gaol(self, person: Person) -> Bool {
+  @facts.any(published => published.fact.imprisons(person))
 }
 
 fn Canon.is_cleared(self, crime: Crime, person: Person) -> Bool {

@@ -1,5 +1,5 @@
 import ./plot { Mystery }
-import ./stories { ada, barnaby, clara, horace, open }
+import ./stories { ada, barnaby, clara, digby, horace, open }
 
 test "one revelation answers several questions, and leaves the others open" {
   var canon = Canon()
@@ -51,7 +51,7 @@ test "a witness can only be the culprit by a twist, which overturns just that al
   expect canon.holds(:innocent(theft.crime, ada))
 }
 
-test "the dead and the missing need a twist to appear, and then they stay" {
+test "the dead and the missing need a twist to appear, and then they stay, or go to gaol" {
   var canon = Canon()
   question = open(edit canon, each(Mystery.murder, Mystery.disappearance), ada)
   _ = canon.write(:clue(question, ada))
@@ -68,7 +68,9 @@ test "the dead and the missing need a twist to appear, and then they stay" {
   expect not canon.is_present(ada)
 
   _ = canon.write(move, is_twist: true)
-  expect canon.is_present(ada)
+  expect canon.is_present(ada) == (move is not :reveal(_, _))
+  expect canon.is_in_gaol(ada) == (move is :reveal(_, _))
+  expect not canon.holds(:dead(ada)) and not canon.holds(:missing(question.crime))
 }
 
 test "an answer brings back the missing, but not the dead" {
@@ -112,7 +114,7 @@ test "a rescue clears its victim once of each crime since, and of no other" {
   during = open(edit canon, :theft, barnaby)
   _ = canon.write(:alibi(open(edit canon, :haunting, barnaby), ada))
 
-  rescue = canon.write(:reveal(barnaby, [abduction]))
+  rescue = canon.write(:reveal(digby, [abduction]))
   expect rescue.absences == [Absence { crime: during.crime, person: ada }]
   after = open(edit canon, :theft, barnaby)
   expect [before, during, after].map(question => canon.suspects(question.crime).has(ada))
@@ -125,6 +127,7 @@ test "someone who crept home by a twist has no alibi" {
   theft = open(edit canon, :theft, barnaby)
   if each(true, false) {
     _ = canon.write(:reveal(ada, [abduction]), is_twist: true)
+    _ = canon.write(:quarrel(ada, clara), is_twist: true)  // She slips her escort.
   } else {
     _ = canon.write(:quarrel(ada, clara), is_twist: true)
     _ = canon.write(:reveal(clara, [abduction]))
@@ -166,4 +169,19 @@ test "a newcomer is cleared of the crimes on earlier pages, even once they're re
   expect canon.write(:reveal(horace, [after, earlier])) fails :contradicts(_)
   expect canon.suspects(after.crime).has(horace)
   expect not canon.write(:reveal(horace, [after])).is_twist()
+}
+
+test "a prisoner's marriage lasts" {
+  var canon = Canon()
+  _ = canon.write(:wedding(ada, barnaby))
+  _ = canon.write(:reveal(barnaby, [open(edit canon, :theft, ada)]))
+  expect canon.write(:wedding(ada, clara)) fails :contradicts(_)
+}
+
+test "someone who slipped their escort has no alibi" {
+  var canon = Canon()
+  _ = canon.write(:reveal(clara, [open(edit canon, :theft, ada)]))
+  ghost = open(edit canon, :haunting, ada)
+  _ = canon.write(:quarrel(ada, clara), is_twist: true)
+  expect not canon.write(:reveal(clara, [ghost])).is_twist()
 }

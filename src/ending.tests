@@ -9,7 +9,7 @@ test "the ending goes by what was published, and not by the draft" {
   question = game.published.unanswered()[1]
   suspect = game.published.suspects(question.crime)[0]
   _ = game.write(:reveal(suspect, [question]))
-  _ = game.write(:open(:theft, suspect, []))
+  _ = game.write(:open(:theft, question.crime.victim, []))
   expect listed_numbers(game) == [1, 2, 3]
 
   _ = game.print()

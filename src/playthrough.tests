@@ -32,7 +32,7 @@ fn Model.contradicted(self, step: Step) -> List<Text> {
   var starts = List<Text>()
   for person in step.people {
     if step.verb != "clue" and step.verb != "alibi" {
-      starts += ["dead ({person})", "missing ({person})"]
+      starts += ["dead ({person})", "missing ({person})", "in gaol ({person})"]
     }
 
     if step.verb == "reveal" {
@@ -67,6 +67,7 @@ fn Model.apply(edit self, step: Step, witnesses: [Int]) {
   }
 
   if step.verb == "wedding" { @facts.push("married ({step.people[0]}) ({step.people[1]})") }
+  if step.verb == "reveal" { @facts.push("in gaol ({step.people[0]})") }
   if step.verb == "arrive" {
     @facts.push("far away ({@questions_before.size})")
     @questions_before.push(@crimes.size)

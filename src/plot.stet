@@ -55,6 +55,7 @@ pub type Fact =
   | innocent(Crime, Person)
   | guilty(Crime, Person)
   | far_away(Person, until: Size)  // They arrived in the scene at this position.
+  | gaoled(Person, since: Size)    // They were arrested in the scene at this position.
 
 // Whether the fact says that the person can't be behind the crime.
 pub fn Fact.rules_out(self, crime: Crime, person: Person) -> Bool {
@@ -63,7 +64,13 @@ pub fn Fact.rules_out(self, crime: Crime, person: Person) -> Bool {
 }
 
 pub spec fn Fact.keeps_away(self, person: Person) -> Bool {
-  self == :dead(person) or (self is :missing(crime) and crime.victim == person)
+  self == :dead(person)
+    or (self is :missing(crime) and crime.victim == person)
+    or @imprisons(person)
+}
+
+pub fn Fact.imprisons(self, person: Person) -> Bool {
+  self is :gaoled(prisoner, _) and prisoner == person
 }
 
 pub spec fn Fact.is_marriage_of(self, person: Person) -> Bool {
@@ -124,7 +131,7 @@ pub fn Move.contradicts(self, fact: Fact) -> Bool {
   }
 
   match fact {
-    :dead(person) => @on_stage().has(person)
+    :dead(person) | :gaoled(person, _) => @on_stage().has(person)
     :missing(crime) => @on_stage().has(crime.victim)
     :married(one, other) =>
       self is :wedding(_, _) and (@on_stage().has(one) or @on_stage().has(other))
@@ -157,6 +164,6 @@ pub fn Move.ends(self, fact: Fact) -> Bool {
     :missing(crime) =>
       self is :reveal(_, questions) and questions.any(question => question.crime == crime)
     :married(one, other) => self is :open(:murder, victim, _) and (victim == one or victim == other)
-    :dead(_) | :innocent(_, _) | :guilty(_, _) | :far_away(_, _) => false
+    :dead(_) | :innocent(_, _) | :guilty(_, _) | :far_away(_, _) | :gaoled(_, _) => false
   }
 }

@@ -173,7 +173,10 @@ fn Serial.revelation(
   answers = questions.map(question => @answer(canon, chapter, culprit, question))
   text =
     "{character.name} {character.surname}, the {character.role}, is unmasked! {answers.join(" ")}"
-  "{text} \"{character.motive}\" {character.gender.subject} cries.".replace(".\" ", ",\" ")
+  "{text} \"{character.motive}\" {character.gender.subject} cries. {character.name} is arrested, and sent to gaol.".replace(
+    ".\" ",
+    ",\" ",
+  )
 }
 
 // Tells how the culprit did it, and cites the clues.
@@ -213,6 +216,8 @@ fn Serial.excuse(self, fact: Fact) -> Text {
       "{@cast.name(person)}'s innocence of {@case(crime).label} was a sham."
     :guilty(crime, person) => "{@cast.name(person)}'s confession about {@case(crime).label} was a lie, told to shield another."
     :far_away(person, _) => "{@cast.name(person)} was here all along, in disguise."
+    :gaoled(person, _) =>
+      "{@cast.name(person)} slipped {@cast.characters[person].gender.possessive} escort at once."
   }
 }
 
@@ -221,7 +226,7 @@ fn Serial.aftermath(self, scene: Scene, ended: Fact) -> Text? {
     :missing(crime) if scene.absences.any(absence => absence.person == crime.victim) => "{@cast.name(crime.victim)} is brought home, thinner but alive, and cannot be behind any crime done in the meantime."
     :missing(crime) => "{@cast.name(crime.victim)} is brought home, thinner but alive."
     :married(one, other) => "So death parts {@names([one, other])}."
-    :dead(_) | :innocent(_, _) | :guilty(_, _) | :far_away(_, _) => none
+    :dead(_) | :innocent(_, _) | :guilty(_, _) | :far_away(_, _) | :gaoled(_, _) => none
   }
 }
 
@@ -233,6 +238,7 @@ pub fn Serial.fact(self, published: Published) -> Text {
     :innocent(crime, person) => "{@cast.name(person)} was not behind {@case(crime).label}"
     :guilty(crime, person) => "{@cast.name(person)} was behind {@case(crime).label}"
     :far_away(person, _) => "{@cast.name(person)} was far away until arriving"
+    :gaoled(person, _) => "{@cast.name(person)} is in gaol"
   }
 
   "{statement} (ch. {published.chapter})"

@@ -34,12 +34,14 @@ test "readers cheer one revelation of two clued questions, but not two revelatio
   questions: List<Question> = [open(edit canon, :theft, ada), open(edit canon, :haunting, ada)]
   for question in questions { _ = canon.write(:clue(question, clara)) }
   var rushed = copy canon
+  _ = canon.write(:clue(questions[0], barnaby))
   canon.end_chapter()
   var separate = copy canon
 
   _ = canon.write(:reveal(clara, questions))
   _ = rushed.write(:reveal(clara, questions))
-  for question in questions { _ = separate.write(:reveal(clara, [question])) }
+  _ = separate.write(:reveal(barnaby, [questions[0]]))
+  _ = separate.write(:reveal(clara, [questions[1]]))
   circle = each(Circle.all)
   expect topics(circle, canon) == [:fair, :fair, :cheer, :bored]
   expect topics(circle, separate) == [:fair, :fair, :bored]

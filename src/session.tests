@@ -169,19 +169,20 @@ test "someone who was carried off can be behind a crime in her absence only by a
 
 test "a famous writer who answered everything isn't told of loose ends" {
   chapters: List<Str> = [
-    "clue 3 A; blackmail G; clue 4 A",
-    "reveal A 1 2 3 4; murder G",
-    "clue 5 A; romance H A; quarrel H M",
-    "quarrel A F; murder F; quarrel M A",
-    "haunt D; clue 7 A; theft D",
-    "clue 8 A; blackmail D; clue 9 A",
-    "reveal A 5 7 8 9; clue 6 D",
-    "theft H; clue 10 D; blackmail M",
-    "clue 11 D; twist murder C; clue 12 D",
-    "reveal D 6 10 11 12; romance M H",
-    "theft D; reveal A 13",
+    "clue 1 L; clue 3 L; clue 1 L",
+    "reveal L 1 2 3; theft I",
+    "clue 4 D; theft I; haunt E",
+    "clue 4 R; clue 5 R; clue 6 R",
+    "reveal R 4 5 6; theft B",
+    "clue 7 D; haunt P; clue 8 D",
+    "haunt I; clue 9 D; clue 7 D",
+    "reveal D 7 8 9; haunt I",
+    "clue 10 E; haunt I; clue 11 E",
+    "theft I; clue 12 E; clue 10 E",
+    "reveal E 10 11 12; arrive",
+    "theft B; reveal I 13",
   ]
-  var session = Session(340), issue = ""
+  var session = Session(764), issue = ""
   for chapter in chapters {
     for move in chapter.split(';') { _ = session.respond(move) }
     issue = reply(edit session, "print")
@@ -283,5 +284,36 @@ test "one twist unmasks a newcomer for several earlier crimes, at one price" {
   expect trust_lost(moves) == [12, 8, 3, 6]
 
   facts = last_reply(moves + ["print", "facts"])
-  expect not facts.contains("far away")
+  expect facts.contains("{name} is in gaol (ch. 10)") and not facts.contains("far away")
+}
+
+test "a revelation sends its culprit to gaol, where only clues and alibis concern her" {
+  moves: List<Str> = ["reveal Georgiana 1", "print"]
+  expect last_reply(moves).contains("Georgiana is arrested, and sent to gaol.")
+  expect last_reply(moves).contains("snowy lawn? Could be: Edmund, Judith.")
+  expect last_reply(moves + ["cast"]).contains("Georgiana Dunmore (in gaol)")
+  expect last_reply(moves + ["facts"]).contains("Georgiana is in gaol (ch. 9)")
+  expect last_reply(moves + [each("reveal Georgiana 3", "romance Georgiana Judith")])
+    .starts_with("! You have written that Georgiana is in gaol (ch. 9). ")
+  expect last_reply(moves + [each("clue 3 Georgiana", "alibi 3 Georgiana")]).starts_with("Draft: ")
+  expect last_reply(["help"]).contains("sends its culprit to gaol")
+}
+
+test "a twist lets a prisoner slip her escort, and her confession and arrest stay in print" {
+  moves: List<Str> = ["reveal Georgiana 1", "print", "twist quarrel Georgiana Digby", "print"]
+  expect trust_lost(moves[..3]) == [12, 8, 3, 6]
+  expect last_reply(moves).contains("A TWIST! Georgiana slipped her escort at once.")
+  expect last_reply(moves).contains("snowy lawn? Could be: Edmund, Georgiana, Judith.")
+
+  facts = last_reply(moves + ["facts"])
+  expect facts.contains("Georgiana was behind the torn photograph (ch. 9)")
+  expect not facts.contains("gaol")
+  expect last_reply(moves + ["story"]).contains("Georgiana is arrested, and sent to gaol. 10. ")
+}
+
+test "a prisoner who is unmasked again goes back to gaol from that chapter" {
+  moves: List<Str> = ["reveal Georgiana 1", "clue 3 G", "print", "twist reveal Georgiana 3"]
+  expect trust_lost(moves) == [12, 8, 3, 6]
+  facts = last_reply(moves + ["facts"])
+  expect facts.count("in gaol") == 1 and facts.contains("Georgiana is in gaol (ch. 10)")
 }

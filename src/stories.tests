@@ -8,6 +8,7 @@ import ./prose { Serial }
 pub const ada: Person = 0
 pub const barnaby: Person = 1
 pub const clara: Person = 2
+pub const digby: Person = 3
 pub const horace: Person = 7  // The first newcomer.
 
 pub fn open(edit canon: Canon, mystery: Mystery, victim: Person) -> Question {

@@ -11,18 +11,18 @@ print
 reveal Flora 3
 theft Oswald
 print
-clue 4 Flora
+clue 4 Jasper
 theft Lydia
-clue 5 Flora
+clue 5 Jasper
 print
-clue 4 Flora
-clue 5 Flora
-romance Gideon Sybil
+clue 4 Jasper
+clue 5 Jasper
+romance Oswald Sybil
 print
-reveal Flora 4 5
-romance Flora Jasper
+reveal Jasper 4 5
+arrive
 print
-quarrel Lydia Flora
-romance Flora Oswald
-quarrel Flora Horace
+quarrel Lydia Sybil
+romance Sybil Oswald
+quarrel Lydia Oswald
 print
