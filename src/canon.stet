@@ -1,8 +1,6 @@
 // The record of what the serial has said. Scenes can be added to it, and never changed.
 import ./cast { Headcount, Person, first_cast_size, full_cast_size }
-import ./plot { Crime, Fact, Move, Question }
-
-pub data Published { fact: Fact, chapter: Int }
+import ./plot { Crime, Fact, Move, Published, Question }
 
 // Says that someone was being held away when a crime was done.
 pub data Absence { crime: Crime, person: Person }
@@ -15,7 +13,7 @@ pub data Scene {
   introduces: Person?,
   overturns: List<Published>,
   ends: List<Published>,    // The facts that ran out on their own terms.
-  absences: List<Absence>,  // The new alibis of those whom it brings home.
+  absences: List<Absence>,  // The new alibis of those whom it brings home or frees.
 }
 
 pub fn Scene.is_twist(self) -> Bool { not @overturns.is_empty() }
@@ -40,7 +38,8 @@ pub spec fn Scene.states(self, fact: Fact) -> Bool {
         @opens?.crime == crime and (person == victim or witnesses.has(person))
       :alibi(question, suspect) => question.crime == crime and suspect == person
       :reveal(_, _) => @absences.has(Absence { crime, person })
-      else => @move == :reopen(crime, person)
+      :reopen(_, _) => @move == :reopen(crime, person) or @absences.has(Absence { crime, person })
+      else => false
     }
     :guilty(crime, person) => @move is :reveal(culprit, questions)
       and culprit == person
@@ -73,13 +72,17 @@ fn Scene.establishes(self) -> List<Fact> {
     }
     :alibi(question, suspect) => [:innocent(question.crime, suspect)]
     :reveal(culprit, questions) => questions.map(question => Fact.guilty(question.crime, culprit))
-      + @absences.map(absence => Fact.innocent(absence.crime, absence.person))
+      + @new_alibis()
       + [Fact.gaoled(culprit, @position)]
-    :reopen(crime, accused) => [:innocent(crime, accused)]
+    :reopen(crime, accused) => [Fact.innocent(crime, accused)] + @new_alibis()
     :wedding(one, other) => [:married(one, other)]
     :arrive => [:far_away(@newcomer(), @position)]
     :clue(_, _) | :romance(_, _) | :quarrel(_, _) => []
   }
+}
+
+fn Scene.new_alibis(self) -> List<Fact> {
+  @absences.map(absence => Fact.innocent(absence.crime, absence.person))
 }
 
 pub type Refusal =
@@ -114,7 +117,7 @@ pub type Canon {
       @facts.has(published)
         or (@scenes.size > (old @scenes).size
           and @scenes.last() is some(scene)
-          and (scene.overturns.has(published) or scene.move.ends(published.fact)))
+          and (scene.overturns.has(published) or scene.move.ends(published.fact, old @facts)))
     }
   }
   // Nothing is on record that no scene stated, and each fact cites the chapter that did.
@@ -145,14 +148,10 @@ pub type Canon {
       }
     }
   }
-  // Nobody who is missing has confessed to a crime that was done since they were taken.
+  // Nobody who is missing or in gaol has confessed to a crime that was done since they were taken.
   claim every one in @facts {
     every other in @facts {
-      if one.fact is :missing(abduction)
-          and other.fact is :guilty(crime, person)
-          and person == abduction.victim {
-        not happened_in_order(abduction, crime, @scenes)
-      }
+      if other.fact is :guilty(crime, person) { not one.fact.detains_during(crime, person) }
     }
   }
   // Nobody has two marriages, or is married and dead.
@@ -170,6 +169,12 @@ pub type Canon {
   // A question cites the chapter that opened it.
   claim every scene in @scenes {
     if scene.opens is some(question) { question.opened_in == scene.chapter }
+  }
+  // A crime cites the scene in which it's done.
+  claim every scene in @scenes {
+    if scene.move is :open(_, _, _) and scene.opens is some(question) {
+      question.crime.position == scene.position
+    }
   }
   // No open question asks what another asks, or what the facts already tell.
   claim every one: Question {
@@ -199,28 +204,16 @@ pub type Canon {
 spec fn questions_in(scenes: [Scene]) -> [Question] { scenes.filter_map(scene => scene.opens) }
 
 spec fn has_happened(crime: Crime, scenes: [Scene]) -> Bool {
-  crime.nth < scenes.count(scene => scene.move is :open(mystery, _, _) and mystery == crime.mystery)
+  tells_of(crime, scenes)
+    and crime.nth
+      < scenes.count(scene => scene.move is :open(mystery, _, _) and mystery == crime.mystery)
 }
 
-// Whether the story tells of both crimes, in this order.
-spec fn happened_in_order(earlier: Crime, later: Crime, scenes: [Scene]) -> Bool {
-  any first in scenes {
-    any second in scenes {
-      first.position < second.position
-        and first.move is :open(_, _, _)
-        and first.opens?.crime == earlier
-        and second.move is :open(_, _, _)
-        and second.opens?.crime == later
-    }
-  }
-}
-
-// Whether the move brings the crime's victim home, by unmasking someone else as the abductor.
-spec fn Canon.is_rescue(self, move: Move, abduction: Crime) -> Bool {
-  @holds(:missing(abduction))
-    and move is :reveal(culprit, questions)
-    and culprit != abduction.victim
-    and any question in questions { question.crime == abduction }
+// Whether the crime is done in the scene that it cites.
+spec fn tells_of(crime: Crime, scenes: [Scene]) -> Bool {
+  crime.position < scenes.size
+    and scenes[crime.position].move is :open(_, _, _)
+    and scenes[crime.position].opens?.crime == crime
 }
 
 pub spec fn continues(earlier: [Scene], later: [Scene]) -> Bool {
@@ -311,7 +304,7 @@ pub fn Canon.write(edit self, move: Move, is_twist: Bool = false) -> Scene {
 
   claim if succeeds {
     every published in @facts {
-      if move.contradicts(published.fact) or move.ends(published.fact) {
+      if move.contradicts(published.fact) or move.ends(published.fact, old @facts) {
         result.states(published.fact) and published.chapter == @chapter
       }
     }
@@ -322,7 +315,7 @@ pub fn Canon.write(edit self, move: Move, is_twist: Bool = false) -> Scene {
     every published: Published {
       result.ends.has(published)
         == ((old @facts).has(published)
-          and move.ends(published.fact)
+          and move.ends(published.fact, old @facts)
           and not move.contradicts(published.fact))
     }
   }
@@ -355,26 +348,23 @@ pub fn Canon.write(edit self, move: Move, is_twist: Bool = false) -> Scene {
     }
   }
 
-  // Whoever is rescued is innocent of each crime that was done while they were gone.
+  // Whoever is rescued or freed is innocent of each crime that was done while they were gone.
   claim if succeeds {
-    every abduction: Crime {
-      every crime: Crime {
-        if (old self).is_rescue(move, abduction)
-            and happened_in_order(abduction, crime, old @scenes) {
-          @holds(:innocent(crime, abduction.victim))
+    every published in result.ends {
+      every absence: Absence {
+        if published.fact.detains_during(absence.crime, absence.person)
+            and tells_of(absence.crime, old @scenes) {
+          @holds(:innocent(absence.crime, absence.person))
         }
       }
     }
   }
 
-  // A revelation clears nobody else, and of nothing else.
+  // A homecoming clears nobody else, and of nothing else.
   claim if succeeds {
     every absence in result.absences {
-      any published in old @facts {
-        published.fact is :missing(abduction)
-          and abduction.victim == absence.person
-          and (old self).is_rescue(move, abduction)
-          and happened_in_order(abduction, absence.crime, old @scenes)
+      tells_of(absence.crime, old @scenes) and any published in result.ends {
+        published.fact.detains_during(absence.crime, absence.person)
       }
     }
   }
@@ -390,17 +380,11 @@ pub fn Canon.write(edit self, move: Move, is_twist: Bool = false) -> Scene {
 
   opens = @question_raised_by(move)
   introduces: Person? = if move is :arrive { Person(@headcount) } else { none }
-  ends = @facts.filter(published => move.ends(published.fact) and not overturns.has(published))
-  absences = @absences_ended_by(move)
-  prove every abduction: Crime {
-    every crime: Crime {
-      if @is_rescue(move, abduction) and happened_in_order(abduction, crime, @scenes) {
-        absences.has(Absence { crime, person: abduction.victim })
-          or @holds(:innocent(crime, abduction.victim))
-      }
-    }
-  }
+  ends =
+    @facts.filter(published => move.ends(published.fact, @facts) and not overturns.has(published))
 
+  // A twist that brings someone back ends no absence, since it says that they were never held.
+  absences = ends.flat_map(published => @absences_during(published.fact))
   scene = Scene {
     position: @scenes.size,
     chapter: @chapter,
@@ -412,7 +396,7 @@ pub fn Canon.write(edit self, move: Move, is_twist: Bool = false) -> Scene {
     absences,
   }
 
-  @facts.retain(published => not move.contradicts(published.fact) and not move.ends(published.fact))
+  @facts.retain(published => not overturns.has(published) and not ends.has(published))
   @facts += scene.establishes().map(fact => Published { fact, chapter: scene.chapter })
   @scenes.push(scene)
   if move is :arrive { @headcount += 1 }
@@ -470,53 +454,25 @@ fn Canon.question_raised_by(self, move: Move) -> Question? {
   Question { number: @questions().size + 1, crime, opened_in: @chapter }
 }
 
-// A twist that brings someone back ends no absence, since it says that they crept home at once.
-fn Canon.absences_ended_by(self, move: Move) -> List<Absence> {
-  claim every published in @facts {
-    every absence: Absence {
-      if published.fact is :missing(abduction)
-          and abduction.victim == absence.person
-          and @is_rescue(move, abduction)
-          and happened_in_order(abduction, absence.crime, @scenes) {
-        result.has(absence) or @holds(:innocent(absence.crime, absence.person))
-      }
-    }
-  }
-
-  claim every absence in result {
-    any published in @facts {
-      published.fact is :missing(abduction)
-        and abduction.victim == absence.person
-        and @is_rescue(move, abduction)
-        and happened_in_order(abduction, absence.crime, @scenes)
-    }
-  }
-
-  claim every absence in result { not @holds(:guilty(absence.crime, absence.person)) }
-  claim every absence in result { move is :reveal(culprit, _) and culprit != absence.person }
-
-  @facts
-    .filter(published => move.ends(published.fact) and not move.contradicts(published.fact))
-    .flat_map(published => @absences_during(published.fact))
-}
-
-// Returns the crimes since a disappearance that its victim has yet to be cleared of.
+// Returns the crimes since someone's disappearance or arrest that they have yet to be cleared of.
 fn Canon.absences_during(self, fact: Fact) -> List<Absence> {
   claim every absence: Absence {
     result.has(absence)
-      == (fact is :missing(abduction)
-        and absence.person == abduction.victim
-        and happened_in_order(abduction, absence.crime, @scenes)
+      == (fact.detains_during(absence.crime, absence.person)
+        and tells_of(absence.crime, @scenes)
         and not @holds(:innocent(absence.crime, absence.person)))
   }
 
-  :missing(abduction) = fact else return []
-  taken_at = @scenes.find_where(scene => scene.new_crime() == abduction)
-    else panic("a disappearance on record has a scene")
-  @scenes[taken_at + 1..]
+  (person, taken_at) = match fact {
+    :missing(abduction) => (abduction.victim, abduction.position)
+    :gaoled(prisoner, since) => (prisoner, since)
+    else => return []
+  }
+
+  @scenes
     .filter_map(scene => scene.new_crime())
-    .filter(crime => not @holds(:innocent(crime, abduction.victim)))
-    .map(crime => Absence { crime, person: abduction.victim })
+    .filter(crime => crime.position > taken_at and not @holds(:innocent(crime, person)))
+    .map(crime => Absence { crime, person })
 }
 
 pub fn Canon.holds(self, fact: Fact) -> Bool {

@@ -185,3 +185,31 @@ test "someone who slipped their escort has no alibi" {
   _ = canon.write(:quarrel(ada, clara), is_twist: true)
   expect not canon.write(:reveal(clara, [ghost])).is_twist()
 }
+
+test "a release clears the crimes of the last stay, and not those of one that was overturned" {
+  var canon = Canon()
+  first = open(edit canon, :theft, ada)
+  second = open(edit canon, :theft, ada)
+  _ = canon.write(:reveal(clara, [first]))
+  at_large = open(edit canon, :haunting, ada)
+  _ = canon.write(:reveal(clara, [second]), is_twist: true)
+  locked_up = open(edit canon, :haunting, ada)
+  _ = canon.write(:reveal(barnaby, [locked_up]))
+
+  expect canon.write(:reopen(second.crime, clara), is_twist: true).ends.is_empty()
+  release = canon.write(:reopen(first.crime, clara), is_twist: true)
+  expect release.absences == [Absence { crime: locked_up.crime, person: clara }]
+  expect canon.suspects(at_large.crime).has(clara) and canon.is_in_gaol(barnaby)
+}
+
+test "a prisoner who is killed or abducted by a twist has left gaol, and can't be freed from it" {
+  var canon = Canon()
+  theft = open(edit canon, :theft, ada)
+  _ = canon.write(:reveal(clara, [theft]))
+  _ = canon.write(:open(each(Mystery.murder, Mystery.disappearance), clara, []), is_twist: true)
+  expect not canon.is_in_gaol(clara)
+
+  retraction = canon.write(:reopen(theft.crime, clara), is_twist: true)
+  expect retraction.ends.is_empty() and retraction.absences.is_empty()
+  expect not canon.is_present(clara)
+}

@@ -124,7 +124,7 @@ const advice: List<Text> = [
   "A clue jogs their memory. An alibi for someone you've pointed at renews their patience.",
   "An answer earns credit for up to {max_credit} clues against its culprit from earlier chapters. The desk marks those with *, and clues in the draft with +.",
   "Readers cheer when one revelation fairly answers several questions.",
-  "Every revelation sends its culprit to gaol. A prisoner is no suspect or witness, and needs a twist to appear or to confess again.",
+  "Every revelation sends its culprit to gaol. A prisoner is no suspect or witness, and needs a twist to appear or to confess again. Take back their last confession, and they're freed, and cleared of the crimes done during their stay.",
   "Up to {newcomer_count} newcomers may arrive. Each was far away until then, so only a twist can unmask them for an earlier crime.",
   "Lost trust costs sales every week, and fair answers win it back.",
   "You earn a shilling for each {purse.copies_per_shilling} copies, and the rent is {purse.rent}s. Two weeks running in debt, and you're out.",

@@ -67,7 +67,10 @@ fn Model.apply(edit self, step: Step, witnesses: [Int]) {
   }
 
   if step.verb == "wedding" { @facts.push("married ({step.people[0]}) ({step.people[1]})") }
-  if step.verb == "reveal" { @facts.push("in gaol ({step.people[0]})") }
+  if step.verb == "reveal" {
+    @facts.push("in gaol ({step.people[0]}) after #{@crimes.size}.")
+  }
+
   if step.verb == "arrive" {
     @facts.push("far away ({@questions_before.size})")
     @questions_before.push(@crimes.size)
@@ -79,6 +82,7 @@ fn Model.apply(edit self, step: Step, witnesses: [Int]) {
     if step.verb == "reopen" {
       accused = overturned[0].trim_prefix("guilty #{crime}. ")
       @facts.push("innocent {accused} #{crime}.")
+      @free_if_unaccused(accused)
       @ask(crime)
     }
 
@@ -95,6 +99,27 @@ fn Model.apply(edit self, step: Step, witnesses: [Int]) {
       @facts.push("guilty #{crime}. ({step.people[0]})")
     }
   }
+}
+
+fn Model.free_if_unaccused(edit self, person: Str) {
+  if @facts.any(fact => fact.starts_with("guilty") and fact.ends_with(person)) { return }
+  for number in 1..=@crimes.size {
+    at = @facts.find("in gaol {person} after #{number}.") else continue
+    _ = @facts.remove(at)
+    for later in @crimes.filter(crime => crime > number) {
+      @facts.push_unique("innocent {person} #{later}.")
+    }
+  }
+}
+
+// Returns those who could confess to an open question without a twist.
+fn Model.suspects(self, number: Int) -> List<Int> {
+  List
+    .filled_by(@questions_before.size, at => Int(at))
+    .filter(
+      person => @contradicted(Step { verb: "reveal", people: [person], numbers: [number] })
+        .is_empty()
+    )
 }
 
 fn Model.makes_sense(self, step: Step) -> Bool {
@@ -168,6 +193,13 @@ fn try_move(edit session: Session, edit model: Model, step: Step, is_twist: Bool
   }
 
   model.apply(step, witnesses)
+
+  canon = session.game.manuscript()
+  expect canon.facts.size == model.facts.size
+  for question in canon.unanswered() {
+    expect canon.suspects(question.crime).map(person => Int(person))
+      == model.suspects(question.number)
+  }
 }
 
 // Returns the story so far, without the prompt that follows it.

@@ -73,6 +73,16 @@ pub fn Fact.imprisons(self, person: Person) -> Bool {
   self is :gaoled(prisoner, _) and prisoner == person
 }
 
+// Whether the crime was done after the person was abducted or arrested, as this fact says they
+// were.
+pub spec fn Fact.detains_during(self, crime: Crime, person: Person) -> Bool {
+  match self {
+    :missing(abduction) => abduction.victim == person and abduction.position < crime.position
+    :gaoled(prisoner, since) => prisoner == person and since < crime.position
+    else => false
+  }
+}
+
 pub spec fn Fact.is_marriage_of(self, person: Person) -> Bool {
   self is :married(one, other) and (person == one or person == other)
 }
@@ -150,13 +160,17 @@ fn Move.clears(self, crime: Crime, person: Person) -> Bool {
     or (self is :alibi(question, suspect) and question.crime == crime and suspect == person)
 }
 
-// Whether the fact runs out on its own terms with this move, which is no contradiction.
-pub fn Move.ends(self, fact: Fact) -> Bool {
-  // Only two facts run out: a marriage at the murder of either spouse, and a disappearance at its
-  // answer.
+// Whether the fact runs out on its own terms with this move, which is no contradiction. `standing`
+// is the record before the move.
+pub fn Move.ends(self, fact: Fact, standing: [Published]) -> Bool {
+  // Only three facts run out: a marriage at the murder of either spouse, a disappearance at its
+  // answer, and a stay in gaol when the prisoner's last confession is taken back.
   claim result == match self {
     :open(:murder, victim, _) => fact.is_marriage_of(victim)
     :reveal(_, questions) => any question in questions { fact == :missing(question.crime) }
+    :reopen(crime, accused) => fact.imprisons(accused) and every published in standing {
+      if published.fact is :guilty(confessed, person) and person == accused { confessed == crime }
+    }
     else => false
   }
 
@@ -164,6 +178,15 @@ pub fn Move.ends(self, fact: Fact) -> Bool {
     :missing(crime) =>
       self is :reveal(_, questions) and questions.any(question => question.crime == crime)
     :married(one, other) => self is :open(:murder, victim, _) and (victim == one or victim == other)
-    :dead(_) | :innocent(_, _) | :guilty(_, _) | :far_away(_, _) | :gaoled(_, _) => false
+    :gaoled(prisoner, _) => self is :reopen(crime, accused)
+      and accused == prisoner
+      and not standing.any(
+        published => published.fact is :guilty(other, person)
+          and person == prisoner
+          and other != crime
+      )
+    :dead(_) | :innocent(_, _) | :guilty(_, _) | :far_away(_, _) => false
   }
 }
+
+pub data Published { fact: Fact, chapter: Int }

@@ -1,9 +1,9 @@
 // Puts scenes, questions and facts into words.
 import random
-import ./canon { Canon, Published, Scene, continues }
+import ./canon { Canon, Scene, continues }
 import ./cases { Case }
 import ./cast { Cast, Person }
-import ./plot { Crime, Fact, Question }
+import ./plot { Crime, Fact, Published, Question }
 
 // The names and other particulars that make one serial read differently from another.
 pub data Serial { title: Text, cast: Cast, phrasing: u8 }
@@ -225,8 +225,11 @@ fn Serial.aftermath(self, scene: Scene, ended: Fact) -> Text? {
   match ended {
     :missing(crime) if scene.absences.any(absence => absence.person == crime.victim) => "{@cast.name(crime.victim)} is brought home, thinner but alive, and cannot be behind any crime done in the meantime."
     :missing(crime) => "{@cast.name(crime.victim)} is brought home, thinner but alive."
+    :gaoled(person, _) if not scene.absences.is_empty() =>
+      "{@cast.name(person)} is freed from gaol, and cleared of every crime done in the meantime."
+    :gaoled(person, _) => "{@cast.name(person)} is freed from gaol."
     :married(one, other) => "So death parts {@names([one, other])}."
-    :dead(_) | :innocent(_, _) | :guilty(_, _) | :far_away(_, _) | :gaoled(_, _) => none
+    :dead(_) | :innocent(_, _) | :guilty(_, _) | :far_away(_, _) => none
   }
 }
 

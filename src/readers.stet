@@ -1,7 +1,7 @@
 // The readership: what each circle of it remembers, how it takes a chapter, and what it then buys.
-import ./canon { Canon, Published, Scene }
+import ./canon { Canon, Scene }
 import ./cast { Person }
-import ./plot { Kind, Move, Mystery, Question }
+import ./plot { Kind, Move, Mystery, Published, Question }
 
 pub const max_credit = 3    // The most clues that count toward one answer.
 const threads_followed = 3  // The most questions that keep one reader in suspense.
