@@ -501,9 +501,26 @@ fn Canon.is_cleared(self, crime: Crime, person: Person) -> Bool {
   @facts.any(published => published.fact.rules_out(crime, person))
 }
 
+fn Canon.is_suspect(self, crime: Crime, person: Person) -> Bool {
+  @is_present(person) and not @is_cleared(crime, person)
+}
+
 // Returns those who could confess to a crime without a twist.
 pub fn Canon.suspects(self, crime: Crime) -> List<Person> {
-  @people().filter(person => @is_present(person) and not @is_cleared(crime, person))
+  @people().filter(person => @is_suspect(crime, person))
+}
+
+fn Canon.has_suspect(self, crime: Crime) -> Bool {
+  @people().any(person => @is_suspect(crime, person))
+}
+
+// Returns the open questions that have no suspect, and had one at an earlier point in the story.
+pub fn Canon.stranded_since(self, earlier: Canon) -> List<Question> {
+  @unanswered().filter(
+    question => not @has_suspect(question.crime)
+      and earlier.has_suspect(question.crime)
+      and earlier.is_open(question)
+  )
 }
 
 pub fn Canon.culprit(self, crime: Crime) -> Person? {

@@ -23,6 +23,12 @@ pub fn show_scene(edit sheet: Sheet, game: Game, scene: Scene) {
   sheet.say(game.serial.scene(game.manuscript(), scene), lead: "  Draft: ")
 }
 
+pub fn show_warnings(edit sheet: Sheet, game: Game) {
+  for question in game.newly_stranded() {
+    sheet.say("Nobody is left to answer for #{question.number}.", lead: "  ")
+  }
+}
+
 pub fn show_question(edit sheet: Sheet, game: Game, question: Question) {
   canon = game.manuscript()
   suspects = canon.suspects(question.crime)

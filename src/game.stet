@@ -3,7 +3,7 @@ import random
 import ./canon { Canon, Scene, continues }
 import ./editor { Editor, Memo }
 import ./generator
-import ./plot { Move }
+import ./plot { Move, Question }
 import ./prose { Serial }
 import ./purse { Purse }
 import ./readers { Circle, Reaction, Readers }
@@ -92,6 +92,11 @@ pub fn Game.ending(self) -> Ending? {
 pub fn Game.manuscript(self) -> read Canon { @drafts.last() else @published }
 
 pub fn Game.draft(self) -> List<Scene> { @manuscript().scenes_of(@published.chapter) }
+
+// Returns the open questions whose last suspect was taken away by the draft's last scene.
+pub fn Game.newly_stranded(self) -> List<Question> {
+  @manuscript().stranded_since(@drafts.get(@drafts.size - 2) else @published)
+}
 
 pub fn Game.pages_left(self) -> Int {
   claim result == 3 - @manuscript().pages_in(@published.chapter)

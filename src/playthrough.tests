@@ -192,7 +192,12 @@ fn try_move(edit session: Session, edit model: Model, step: Step, is_twist: Bool
     []
   }
 
+  answerable = model.open.filter(number => not model.suspects(number).is_empty())
   model.apply(step, witnesses)
+  stranded =
+    answerable.filter(number => model.open.has(number) and model.suspects(number).is_empty())
+  expect reply.lines.filter(line => line.contains("Nobody is left"))
+    == stranded.map(number => "  Nobody is left to answer for #{number}.")
 
   canon = session.game.manuscript()
   expect canon.facts.size == model.facts.size

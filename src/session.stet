@@ -78,6 +78,8 @@ fn Session.obey(edit self, edit sheet: Sheet, line: Str) {
       if (scene.opens else scene.move.inquiry()) is some(question) {
         desk.show_question(edit sheet, @game, question)
       }
+
+      desk.show_warnings(edit sheet, @game)
     }
     :act(action) => @act(edit sheet, action)
   }
