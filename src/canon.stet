@@ -132,6 +132,16 @@ pub type Canon {
       if one.fact is :guilty(crime, person) { other.fact != :innocent(crime, person) }
     }
   }
+  // Nobody is on record as guilty of a crime that was done while they were far away.
+  claim every one in @facts {
+    every other in @facts {
+      if one.fact is :guilty(crime, person)
+          and other.fact is :far_away(same, until)
+          and same == person {
+        crime.position >= until
+      }
+    }
+  }
   // A crime has one culprit at most.
   claim every one in @facts {
     every other in @facts {
@@ -152,6 +162,28 @@ pub type Canon {
   claim every one in @facts {
     every other in @facts {
       if other.fact is :guilty(crime, person) { not one.fact.detains_during(crime, person) }
+    }
+  }
+  // Nobody is kept in gaol without a confession that still stands.
+  claim every one in @facts {
+    if one.fact is :gaoled(prisoner, _) {
+      any other in @facts { other.fact is :guilty(_, person) and person == prisoner }
+    }
+  }
+  // The cast is the first seven, and those whom a scene has introduced.
+  claim @headcount == 7 + @scenes.count(scene => scene.move is :arrive)
+  claim every person: Person {
+    (person < @headcount) == arrived_before(@scenes.size, person, @scenes)
+  }
+  // Nobody is in a scene or a fact before arriving.
+  claim every scene in @scenes {
+    every person: Person {
+      if scene.move.names(person) { arrived_before(scene.position, person, @scenes) }
+    }
+  }
+  claim every published in @facts {
+    every person: Person {
+      if published.fact.names(person) { person < @headcount }
     }
   }
   // Nobody has two marriages, or is married and dead.
@@ -216,6 +248,10 @@ spec fn tells_of(crime: Crime, scenes: [Scene]) -> Bool {
     and scenes[crime.position].opens?.crime == crime
 }
 
+spec fn arrived_before(position: Int, person: Person, scenes: [Scene]) -> Bool {
+  person < 7 or any scene in scenes { scene.introduces == person and scene.position < position }
+}
+
 pub spec fn continues(earlier: [Scene], later: [Scene]) -> Bool {
   earlier.size <= later.size and later[..earlier.size] == earlier
 }
@@ -233,7 +269,7 @@ pub spec fn Canon.has_new_twist(self) -> Bool {
 
 // This checks `refusal`, so neither may be written in terms of the other.
 pub spec fn Canon.makes_sense(self, move: Move) -> Bool {
-  if any person in move.people() { person >= @headcount } { return false }
+  if any person: Person { move.names(person) and person >= @headcount } { return false }
   match move {
     :open(_, victim, witnesses) => (witnesses + [victim]).all_distinct(person => person)
     :clue(question, _) => awaits_answer(question, @scenes)
@@ -281,9 +317,22 @@ pub fn Canon.write(edit self, move: Move, is_twist: Bool = false) -> Scene {
       :open(mystery, victim, _) => result.opens is some(question)
         and question.crime.mystery == mystery
         and question.crime.victim == victim
-        and every earlier in old @scenes { earlier.opens?.crime != question.crime }
+        and every earlier in old @scenes {
+          if earlier.opens is some(other) and other.crime.mystery == mystery {
+            other.crime.nth != question.crime.nth
+          }
+        }
       :reopen(crime, _) => result.opens?.crime == crime
       else => result.opens is none
+    }
+  }
+
+  // An arrival introduces the next newcomer, and nothing else introduces anyone.
+  claim if succeeds {
+    if result.introduces is some(newcomer) {
+      move is :arrive and newcomer == old @headcount
+    } else {
+      move is not :arrive
     }
   }
 
@@ -348,6 +397,15 @@ pub fn Canon.write(edit self, move: Move, is_twist: Bool = false) -> Scene {
     }
   }
 
+  // Without a twist, nobody confesses to a crime that was done before they arrived.
+  claim if succeeds and not is_twist and move is :reveal(culprit, questions) {
+    every published in old @facts {
+      if published.fact is :far_away(newcomer, arrival) and newcomer == culprit {
+        every question in questions { question.crime.position >= arrival }
+      }
+    }
+  }
+
   // Whoever is rescued or freed is innocent of each crime that was done while they were gone.
   claim if succeeds {
     every published in result.ends {
@@ -374,6 +432,7 @@ pub fn Canon.write(edit self, move: Move, is_twist: Bool = false) -> Scene {
   if is_twist and overturns.is_empty() { fail Refusal.needless_twist }
   if not is_twist and not overturns.is_empty() { fail Refusal.contradicts(overturns) }
 
+  prove is_twist == any published in @facts { move.contradicts(published.fact) }
   prove if move is :reveal(_, questions) {
     every question in questions { has_happened(question.crime, @scenes) }
   }
@@ -384,7 +443,12 @@ pub fn Canon.write(edit self, move: Move, is_twist: Bool = false) -> Scene {
     @facts.filter(published => move.ends(published.fact, @facts) and not overturns.has(published))
 
   // A twist that brings someone back ends no absence, since it says that they were never held.
-  absences = ends.flat_map(published => @absences_during(published.fact))
+  absences = @absences_ended_by(ends)
+  prove every absence in absences { not @holds(:guilty(absence.crime, absence.person)) }
+  prove every absence in absences {
+    if move is :reveal(culprit, _) { culprit != absence.person } else { move is :reopen(_, _) }
+  }
+
   scene = Scene {
     position: @scenes.size,
     chapter: @chapter,
@@ -397,19 +461,54 @@ pub fn Canon.write(edit self, move: Move, is_twist: Bool = false) -> Scene {
   }
 
   @facts.retain(published => not overturns.has(published) and not ends.has(published))
+  prove every published in @facts {
+    not move.contradicts(published.fact) and not move.ends(published.fact, old @facts)
+  }
+
   @facts += scene.establishes().map(fact => Published { fact, chapter: scene.chapter })
   @scenes.push(scene)
   if move is :arrive { @headcount += 1 }
 
-  // The rescued gain their new alibis, and keep those that they had.
+  prove every fact: Fact {
+    if scene.states(fact) { @facts.has(Published { fact, chapter: @chapter }) }
+  }
+
+  // The rescued and the freed gain their new alibis, and keep those that they had.
+  prove every absence in scene.absences { scene.states(:innocent(absence.crime, absence.person)) }
   prove every absence in scene.absences {
     @facts.has(Published { fact: :innocent(absence.crime, absence.person), chapter: @chapter })
   }
 
   prove every published in old @facts {
     if published.fact is :innocent(_, person)
-        and move is :reveal(culprit, _)
-        and culprit != person {
+        and not (move is :reveal(culprit, _) and culprit == person) {
+      @facts.has(published)
+    }
+  }
+
+  prove every published in ends {
+    every absence: Absence {
+      if published.fact.detains_during(absence.crime, absence.person) {
+        not (move is :reveal(culprit, _) and culprit == absence.person)
+      }
+    }
+  }
+
+  prove every absence: Absence {
+    if (any published in old @facts { published.fact == :innocent(absence.crime, absence.person) })
+        and not (move is :reveal(culprit, _) and culprit == absence.person) {
+      any published in @facts { published.fact == :innocent(absence.crime, absence.person) }
+    }
+  }
+
+  // A new prisoner has just confessed, and a confession stands until it's taken back.
+  prove if move is :reveal(culprit, questions) {
+    scene.states(:guilty(questions[0].crime, culprit))
+      and @facts.has(Published { fact: :guilty(questions[0].crime, culprit), chapter: @chapter })
+  }
+
+  prove every published in old @facts {
+    if published.fact is :guilty(crime, person) and move != :reopen(crime, person) {
       @facts.has(published)
     }
   }
@@ -452,6 +551,25 @@ fn Canon.question_raised_by(self, move: Move) -> Question? {
   }
 
   Question { number: @questions().size + 1, crime, opened_in: @chapter }
+}
+
+// Returns the new alibis of those who are let go when these facts run out.
+fn Canon.absences_ended_by(self, ends: [Published]) -> List<Absence> {
+  claim every published in ends {
+    every absence: Absence {
+      if published.fact.detains_during(absence.crime, absence.person)
+          and tells_of(absence.crime, @scenes) {
+        result.has(absence) or @holds(:innocent(absence.crime, absence.person))
+      }
+    }
+  }
+
+  claim every absence in result {
+    tells_of(absence.crime, @scenes)
+      and any published in ends { published.fact.detains_during(absence.crime, absence.person) }
+  }
+
+  ends.flat_map(published => @absences_during(published.fact))
 }
 
 // Returns the crimes since someone's disappearance or arrest that they have yet to be cleared of.
@@ -507,6 +625,13 @@ fn Canon.is_suspect(self, crime: Crime, person: Person) -> Bool {
 
 // Returns those who could confess to a crime without a twist.
 pub fn Canon.suspects(self, crime: Crime) -> List<Person> {
+  claim every person: Person {
+    result.has(person)
+      == (person < @headcount and every published in @facts {
+        not published.fact.keeps_away(person) and not published.fact.rules_out(crime, person)
+      })
+  }
+
   @people().filter(person => @is_suspect(crime, person))
 }
 

@@ -83,6 +83,15 @@ pub spec fn Fact.detains_during(self, crime: Crime, person: Person) -> Bool {
   }
 }
 
+pub spec fn Fact.names(self, person: Person) -> Bool {
+  match self {
+    :dead(named) | :innocent(_, named) | :guilty(_, named) => named == person
+    :far_away(named, _) | :gaoled(named, _) => named == person
+    :missing(crime) => crime.victim == person
+    :married(one, other) => one == person or other == person
+  }
+}
+
 pub spec fn Fact.is_marriage_of(self, person: Person) -> Bool {
   self is :married(one, other) and (person == one or person == other)
 }
@@ -91,6 +100,17 @@ pub spec fn Fact.is_marriage_of(self, person: Person) -> Bool {
 // names its crime, and not its question's number. This checks `Canon.fair_clues`.
 pub spec fn Move.incriminates(self, crime: Crime, person: Person) -> Bool {
   self is :clue(question, suspect) and question.crime == crime and suspect == person
+}
+
+// This checks `people`, so neither may be written in terms of the other.
+pub spec fn Move.names(self, person: Person) -> Bool {
+  match self {
+    :open(_, victim, witnesses) => victim == person or witnesses.has(person)
+    :clue(_, named) | :alibi(_, named) | :reveal(named, _) | :reopen(_, named) => named == person
+    :romance(one, other) | :quarrel(one, other) | :wedding(one, other) =>
+      one == person or other == person
+    :arrive => false
+  }
 }
 
 pub fn Move.answers(self, question: Question) -> Bool {
@@ -117,6 +137,8 @@ pub fn Move.on_stage(self) -> List<Person> {
 
 // Returns those whom the move names, whether they appear or not.
 pub fn Move.people(self) -> List<Person> {
+  claim every person: Person { result.has(person) == @names(person) }
+
   match self {
     :clue(_, person) | :alibi(_, person) | :reopen(_, person) => [person]
     else => @on_stage()
