@@ -449,6 +449,20 @@ pub fn Canon.write(edit self, move: Move, is_twist: Bool = false) -> Scene {
     if move is :reveal(culprit, _) { culprit != absence.person } else { move is :reopen(_, _) }
   }
 
+  // Each crime in an absence gets a new alibi, or has an old one that this scene leaves alone.
+  prove every published in ends {
+    every absence: Absence {
+      if published.fact.detains_during(absence.crime, absence.person)
+          and tells_of(absence.crime, @scenes) {
+        absences.has(absence) or any alibi in @facts {
+          alibi.fact == :innocent(absence.crime, absence.person)
+            and not overturns.has(alibi)
+            and not ends.has(alibi)
+        }
+      }
+    }
+  }
+
   scene = Scene {
     position: @scenes.size,
     chapter: @chapter,
@@ -483,21 +497,6 @@ pub fn Canon.write(edit self, move: Move, is_twist: Bool = false) -> Scene {
     if published.fact is :innocent(_, person)
         and not (move is :reveal(culprit, _) and culprit == person) {
       @facts.has(published)
-    }
-  }
-
-  prove every published in ends {
-    every absence: Absence {
-      if published.fact.detains_during(absence.crime, absence.person) {
-        not (move is :reveal(culprit, _) and culprit == absence.person)
-      }
-    }
-  }
-
-  prove every absence: Absence {
-    if (any published in old @facts { published.fact == :innocent(absence.crime, absence.person) })
-        and not (move is :reveal(culprit, _) and culprit == absence.person) {
-      any published in @facts { published.fact == :innocent(absence.crime, absence.person) }
     }
   }
 
