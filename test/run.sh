@@ -25,3 +25,13 @@ tail -n 20 last > out
 grep -q 'concludes with chapter 16' out
 grep -q '5 opened, 5 answered, 5 of them fairly' out
 grep -q 'Every question has its answer' out
+
+# The fullest house, and a hundred thousand arrests that are thought better of.
+awk 'BEGIN {
+  for (i = 0; i < 3; i++) print "arrive\narrive\narrive\nprint"
+  for (i = 0; i < 100000; i++) print "reveal Georgiana 1\nundo"
+  print "arrive\ncast"
+}' | "$PROGRAM" --seed 1 | tail -n 45 > out
+grep -q 'All 9 newcomers have arrived' out
+test "$(grep -c ', the .*, who ' out)" = 16
+grep -q 'Georgiana Dunmore, the housekeeper, who' out
