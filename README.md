@@ -21,7 +21,9 @@ a week later settle two questions with one revelation and open another:
     print
 
 Ambrose is now dead in print, so `quarrel Ambrose Digby` is refused. `twist quarrel Ambrose Digby`
-brings him back, and costs you your readers' trust.
+brings him back, and costs you your readers' trust. Georgiana is out of reach too, since every
+revelation sends its culprit to gaol. To refill the house, `arrive` brings in one of nine newcomers,
+who can be a suspect for any later crime. You're warned when a scene leaves a question with no suspect.
 
 ## What's proved
 The proofs start from a move, a `print` or an `undo`. Getting there from a typed line is only tested.
@@ -36,17 +38,27 @@ The proofs start from a move, a `print` or an `undo`. Getting there from a typed
 
 **The facts**
 - A scene puts on record all that it states, and nothing else: a death, a disappearance, a marriage,
-  a confession, or the innocence of a victim, a witness or someone who is cleared.
+  a confession and its culprit's arrest, a newcomer's having been far away, or the innocence of a
+  victim, a witness or someone who is cleared.
 - A move that contradicts a standing fact is refused unless it's a twist. Those are the moves in
-  which the dead or the missing take part, the married marry, the cleared confess or the guilty are
-  cleared, and no others.
-- A fact stands until a twist contradicts it or it runs out. Only two run out: a marriage at the
-  murder of either spouse, and a disappearance at its answer.
-- Someone who is brought home by their abductor's unmasking is cleared of the crimes that were done
-  while they were gone, and of no others.
-- Nobody is ever on record as both guilty and innocent of one crime, as both dead and missing, as
-  both dead and married, or as in two marriages. No crime has two culprits. That different crimes
-  have different names in print, even when a written case is used again, is only tested.
+  which the dead, the missing or prisoners take part, the married marry, the cleared confess, a
+  newcomer confesses to a crime from before their arrival, or the guilty are cleared, and no others.
+- A fact stands until a twist contradicts it or it runs out. Only three run out: a marriage at the
+  murder of either spouse, a disappearance at its answer, and a stay in gaol when the prisoner's last
+  standing confession is taken back. Nobody is in gaol without one.
+- Someone who is brought home by their abductor's unmasking, or freed from gaol in that way, is
+  cleared of the crimes that were done while they were gone. Their return clears them of no others.
+- Nobody is ever on record as guilty of a crime that they're innocent of or were far away for, as two
+  of dead, missing and in gaol, as both dead and married, or as in two marriages. No crime has two
+  culprits. That different crimes have different names in print, even when a written case is used
+  again, is only tested.
+
+**The cast**
+- Nine newcomers can arrive, one at a time and in order, and no more. Nobody is in a scene or a fact
+  before arriving. That they're shown nowhere else, and that no two characters share an initial, a
+  surname, a role or a habit, is only tested.
+- A crime's suspects are all those who have arrived, aren't dead, missing or in gaol, and aren't
+  cleared of it. The warning that none is left is only tested.
 
 **The readers**
 - Printing a chapter with a twist in it lowers the trust of every circle of readers, by at least
