@@ -1,11 +1,7 @@
 # Notes
 
 ## Open questions about the spec
-- Should a question that has no suspect from the start, as a reopened one may, get the warning
-  "Nobody is left to answer for #4."? We say no, since no suspect was taken away. The reply to that
-  move already shows it with "Could be: nobody."
-- Should taking back a disguised newcomer's confession put her far away again? We say no, since
-  that fact was overturned. Once freed, she's a suspect for the other crimes before her arrival.
+None.
 
 ## Rules that must always hold
 1. What I've published never changes, and a printed chapter reads the same ever after.
@@ -22,6 +18,9 @@
 10. Nobody is in a scene or a fact before arriving, and nobody is ever two of dead, missing and in
     gaol.
 11. If I plant clues, tie questions together and never twist, I usually finish the run.
+12. A character's surname changes only at their own wedding, or when I undo it.
+13. A surname that I type never chooses between two people for me.
+14. A married name is no fact, and makes no difference to pages, sales or trust.
 
 ## Other rules that a player would notice
 - Play begins at chapter nine. The first eight chapters are generated, and their facts, clues and
@@ -50,15 +49,26 @@
   clearing only if there's a crime left to clear them of.
 - `arrive` brings the next of nine newcomers, whom the seed fixes. Until then they're shown nowhere,
   and their names are unknown. They're listed after the first seven, in the order they came. No two
-  characters share an initial, a surname, a role or a habit.
+  characters share an initial, a role or a habit, or start with the same surname.
 - A newcomer was far away until arriving. That one fact clears them of every crime done on an earlier
   page, even if it's reopened later, so an alibi for it is refused. Unmasking them for any of those
-  overturns the fact, at one price, for all of them.
+  overturns the fact, at one price, for all of them. Taking back that confession doesn't put them far
+  away again.
 - An arrival pleases Gossips as much as a quarrel, Romantics half as much as a romance, and no others.
 - A scene that takes away an open question's last suspect is accepted with a warning, which is only
-  in the reply to that move. It comes again if the question regains a suspect and loses them.
+  in the reply to that move. It comes again if the question regains a suspect and loses them. A
+  question that opens with no suspect gets no warning.
 - A marriage ends at the murder of either spouse, and a twist that revives them doesn't revive it.
   It lasts through gaol.
+- At a wedding, the person named first takes the surname that the other has then, whatever their
+  genders. The summary ends "She is Judith Marchmont now.", unless the two already share a surname.
+- A married name outlasts the marriage, whether a murder ends it or a twist overturns it, and doesn't
+  follow the partner's later changes. `undo` of the wedding gives back the surname before it.
+- `cast` gives the surnames that people have now, counting the draft. An unmasking or an arrival
+  keeps the surname that they had in that scene.
+- A typed surname means whoever has it now, counting the draft, even if they're dead, missing or in
+  gaol. If nobody has it, the reply is "Who?". If several do, the move is refused with "Which
+  Marchmont? Digby, Edmund or Judith.", in the order of `cast`, even if only one could make the move.
 - Scenes in the draft bind the later pages of the same draft, but only printed ones count in the
   ending.
 - `twist` is refused on a move that contradicts nothing. It costs trust for each fact overturned,
