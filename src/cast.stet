@@ -18,7 +18,7 @@ pub table Gender | subject: Str | object: Str | possessive: Str {
 
 pub data Character {
   name: Text,
-  surname: Text,
+  birth_surname: Text,  // `Serial.surnames` says what it is after any weddings.
   gender: Gender,
   role: Text,
   habit: Text,
@@ -158,7 +158,7 @@ pub fn Cast.generate(edit rng: random.Rng) -> Cast {
   genders = half_of_the_genders(edit rng) + half_of_the_genders(edit newcomer_rng)
   characters = List.filled_by(full_cast_size, at => Character {
     name: genders[at].pick(name_pairs[at]),
-    surname: drawn_surnames[at],
+    birth_surname: drawn_surnames[at],
     gender: genders[at],
     role: genders[at].pick(role_pairs[at]),
     habit: drawn_habits[at],
@@ -177,6 +177,7 @@ pub fn Cast.find(self, word: Str, headcount: Headcount) -> Person? {
   if word.is_empty() { return none }
   wanted = word.lower_ascii()
   Person(try @characters[..headcount].find_where(character => {
-    character.name.lower_ascii().starts_with(wanted) or character.surname.lower_ascii() == wanted
+    character.name.lower_ascii().starts_with(wanted)
+      or character.birth_surname.lower_ascii() == wanted
   }))
 }

@@ -8,7 +8,7 @@ test "everyone answers to their name, their initial and their surname" (seed: In
   for person, character in cast.characters {
     expect cast.find(character.name.upper_ascii(), 16) == person
     expect cast.find(character.name.first_bytes(1), 16) == person
-    expect cast.find(character.surname, 16) == person
+    expect cast.find(character.birth_surname, 16) == person
   }
 
   expect cast.find("", 16) is none and cast.find("zebedee", 16) is none
@@ -22,7 +22,7 @@ test "the seed decides the cast" {
 test "nobody answers to a name before arriving" (seed: Int, headcount: Headcount) {
   cast = cast_of(seed)
   for person, character in cast.characters {
-    for word in [character.name[..], character.name.first_bytes(1), character.surname[..]] {
+    for word in [character.name[..], character.name.first_bytes(1), character.birth_surname[..]] {
       found = cast.find(word, headcount)
       expect if person < headcount { found == person } else { found is none }
     }
@@ -32,7 +32,7 @@ test "nobody answers to a name before arriving" (seed: Int, headcount: Headcount
 test "no two of the sixteen share an initial, a surname, a role, a habit or a motive" (seed: Int) {
   characters = cast_of(seed).characters
   expect Set.of(characters.map(character => character.name[0])).size == 16
-  expect Set.of(characters.map(character => character.surname)).size == 16
+  expect Set.of(characters.map(character => character.birth_surname)).size == 16
   expect Set.of(characters.map(character => character.role)).size == 16
   expect Set.of(characters.map(character => character.habit)).size == 16
   expect Set.of(characters.map(character => character.motive)).size == 16

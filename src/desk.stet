@@ -81,7 +81,7 @@ pub fn show_cast(edit sheet: Sheet, game: Game) {
     }
 
     sheet.say(
-      "{character.name} {character.surname}{fate}, the {character.role}, who {character.habit}",
+      "{game.serial.full_name(canon.scenes, person)}{fate}, the {character.role}, who {character.habit}",
       lead: "  ",
     )
   }

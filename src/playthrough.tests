@@ -316,7 +316,7 @@ test "nobody is shown anywhere before they arrive" (seed: u64) {
     }
 
     for stranger in session.game.serial.cast.characters[model.questions_before.size..] {
-      expect not shown.contains(stranger.name) and not shown.contains(stranger.surname)
+      expect not shown.contains(stranger.name) and not shown.contains(stranger.birth_surname)
     }
   }
 }

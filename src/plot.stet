@@ -19,8 +19,8 @@ pub type Move =
   | reopen(crime: Crime, accused: Person)  // Takes back a confession, and asks again.
   | romance(Person, Person)
   | quarrel(Person, Person)
-  | wedding(Person, Person)
-  | arrive  // Brings in the next newcomer.
+  | wedding(Person, Person)  // The first takes the second's surname.
+  | arrive                   // Brings in the next newcomer.
 
 pub table Kind | pages: Int {
   open         | 1

@@ -19,6 +19,20 @@ pub fn Serial.generate(edit rng: random.Rng) -> Serial {
   Serial { title, cast: Cast.generate(edit rng), phrasing: u8(rng.below(256)) }
 }
 
+// Returns the surname that each person has once these scenes have been played.
+pub fn Serial.surnames(self, scenes: [Scene]) -> List<Str> {
+  var surnames = @cast.characters.map(character => character.birth_surname[..])
+  for scene in scenes {
+    if scene.move is :wedding(one, other) { surnames[one] = surnames[other] }
+  }
+
+  surnames
+}
+
+pub fn Serial.full_name(self, scenes: [Scene], person: Person) -> Text {
+  "{@cast.name(person)} {@surnames(scenes)[person]}"
+}
+
 // Clues and alibis never say what anyone did or where they were, since the person may have been
 // dead or missing at the time, and the words would then contradict a fact.
 const clue_scenes: List<Text> = [
@@ -76,11 +90,15 @@ pub fn Serial.scene(self, canon: Canon, scene: Scene) -> Text {
     }
     :alibi(question, suspect) =>
       "As to {@label(question)}: {@stock_scene(alibi_scenes, canon, scene, suspect)}"
-    :reveal(culprit, questions) => @revelation(canon, scene.chapter, culprit, questions)
+    :reveal(culprit, questions) => {
+      // A later wedding mustn't change the name that was printed.
+      full_name = @full_name(canon.scenes[..scene.position], culprit)
+      @revelation(canon, scene.chapter, culprit, full_name, questions)
+    }
     :reopen(_, accused) => "{@cast.name(accused)} is innocent, and the case is open again."
     :romance(one, other) => @stock_scene(romance_scenes, canon, scene, one, other)
     :quarrel(one, other) => @stock_scene(quarrel_scenes, canon, scene, one, other)
-    :wedding(one, other) => @stock_scene(wedding_scenes, canon, scene, one, other)
+    :wedding(one, other) => @wedding(canon, scene, one, other)
     :arrive => @arrival(canon, scene)
   }
 
@@ -102,7 +120,8 @@ pub proof fn reads_the_same_ever_after(serial: Serial, earlier: Canon, later: Ca
   }
 
   if scene.move is :reveal(culprit, questions) {
-    revelation_reads_the_same(serial, earlier, later, scene.chapter, culprit, questions)
+    full_name = serial.full_name(earlier.scenes[..scene.position], culprit)
+    revelation_reads_the_same(serial, earlier, later, scene.chapter, culprit, full_name, questions)
   }
 }
 
@@ -112,13 +131,14 @@ proof fn revelation_reads_the_same(
   later: Canon,
   chapter: Int,
   culprit: Person,
+  full_name: Str,
   questions: [Question],
 ) {
   require continues(earlier.scenes, later.scenes)
   require every added in later.scenes[earlier.scenes.size..] { added.chapter >= chapter }
 
-  claim if serial.revelation(earlier, chapter, culprit, questions) returns first
-      and serial.revelation(later, chapter, culprit, questions) returns again {
+  claim if serial.revelation(earlier, chapter, culprit, full_name, questions) returns first
+      and serial.revelation(later, chapter, culprit, full_name, questions) returns again {
     again == first
   }
 
@@ -156,10 +176,17 @@ fn Serial.opening(self, crime: Crime, witnesses: [Person]) -> Text {
   "{text} {@names(witnesses)}, in plain view throughout, cannot be behind it."
 }
 
+fn Serial.wedding(self, canon: Canon, scene: Scene, one: Person, other: Person) -> Text {
+  ceremony = @stock_scene(wedding_scenes, canon, scene, one, other)
+  surnames = @surnames(canon.scenes[..scene.position])
+  if surnames[one] == surnames[other] { return ceremony }
+  "{ceremony} {@pronoun(one)} is {@cast.name(one)} {surnames[other]} now."
+}
+
 fn Serial.arrival(self, canon: Canon, scene: Scene) -> Text {
   character = @cast.characters[scene.newcomer()]
   entrance = @stock_scene(arrival_scenes, canon, scene, scene.newcomer())
-  "{entrance} {character.name} {character.surname}, the {character.role}, has come from far away, and {character.habit}."
+  "{entrance} {character.name} {character.birth_surname}, the {character.role}, has come from far away, and {character.habit}."
 }
 
 fn Serial.revelation(
@@ -167,12 +194,12 @@ fn Serial.revelation(
   canon: Canon,
   chapter: Int,
   culprit: Person,
+  full_name: Str,
   questions: [Question],
 ) -> Text {
   character = @cast.characters[culprit]
   answers = questions.map(question => @answer(canon, chapter, culprit, question))
-  text =
-    "{character.name} {character.surname}, the {character.role}, is unmasked! {answers.join(" ")}"
+  text = "{full_name}, the {character.role}, is unmasked! {answers.join(" ")}"
   "{text} \"{character.motive}\" {character.gender.subject} cries. {character.name} is arrested, and sent to gaol.".replace(
     ".\" ",
     ",\" ",
@@ -187,10 +214,14 @@ fn Serial.answer(self, canon: Canon, chapter: Int, culprit: Person, question: Qu
     @about_victim(@case(question.crime).solution, question.crime)
   }
 
-  pronoun = if @cast.characters[culprit].gender is :woman { "She" } else { "He" }
   exhibits = canon.fair_clues(question.crime, culprit, chapter).map(clue => @exhibit(canon, clue))
-  solution.replace("<culprit>", pronoun)
+  solution.replace("<culprit>", @pronoun(culprit))
     + if exhibits.is_empty() { " No proof is offered." } else { " The proof: {listed(exhibits)}." }
+}
+
+// Returns the pronoun that starts a sentence about someone.
+fn Serial.pronoun(self, person: Person) -> Str {
+  if @cast.characters[person].gender is :woman { "She" } else { "He" }
 }
 
 fn Serial.exhibit(self, canon: Canon, clue: Scene) -> Text {

@@ -132,7 +132,7 @@ test "nobody confesses to a crime under another one's name" {
 
   culprit = each(ada, barnaby)
   for question in questions {
-    confession = serial.revelation(Canon(), 9, culprit, [question])
+    confession = serial.revelation(Canon(), 9, culprit, serial.full_name([], culprit), [question])
     for other in questions {
       if other != question { expect not confession.contains(serial.label(other)) }
     }
