@@ -170,14 +170,15 @@ pub fn Cast.generate(edit rng: random.Rng) -> Cast {
 
 pub fn Cast.name(self, person: Person) -> Str { @characters[person].name }
 
-// Finds someone who has arrived, by their surname or the start of their first name, in either case.
-pub fn Cast.find(self, word: Str, headcount: Headcount) -> Person? {
-  claim if result is some(person) { person < headcount }
+// Finds all those who have arrived and answer to a word, in either case. That's their entry in
+// `current_surnames`, or the start of their first name.
+pub fn Cast.find(self, word: Str, headcount: Headcount, current_surnames: [Str]) -> List<Person> {
+  claim every person in result { person < headcount }
 
-  if word.is_empty() { return none }
+  if word.is_empty() { return [] }
   wanted = word.lower_ascii()
-  Person(try @characters[..headcount].find_where(character => {
-    character.name.lower_ascii().starts_with(wanted)
-      or character.birth_surname.lower_ascii() == wanted
-  }))
+  List.filled_by(headcount, at => Person(at)).filter(person => {
+    @name(person).lower_ascii().starts_with(wanted)
+      or current_surnames[person].lower_ascii() == wanted
+  })
 }

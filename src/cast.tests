@@ -3,15 +3,20 @@ fn cast_of(seed: Int) -> Cast {
   Cast.generate(edit rng)
 }
 
+// Finds a word in a story that has had no wedding.
+fn Cast.find_unwed(self, word: Str, headcount: Headcount) -> List<Person> {
+  @find(word, headcount, @characters.map(character => character.birth_surname[..]))
+}
+
 test "everyone answers to their name, their initial and their surname" (seed: Int) {
   cast = cast_of(seed)
   for person, character in cast.characters {
-    expect cast.find(character.name.upper_ascii(), 16) == person
-    expect cast.find(character.name.first_bytes(1), 16) == person
-    expect cast.find(character.birth_surname, 16) == person
+    expect cast.find_unwed(character.name.upper_ascii(), 16) == [person]
+    expect cast.find_unwed(character.name.first_bytes(1), 16) == [person]
+    expect cast.find_unwed(character.birth_surname, 16) == [person]
   }
 
-  expect cast.find("", 16) is none and cast.find("zebedee", 16) is none
+  expect cast.find_unwed("", 16) == [] and cast.find_unwed("zebedee", 16) == []
 }
 
 test "the seed decides the cast" {
@@ -23,8 +28,8 @@ test "nobody answers to a name before arriving" (seed: Int, headcount: Headcount
   cast = cast_of(seed)
   for person, character in cast.characters {
     for word in [character.name[..], character.name.first_bytes(1), character.birth_surname[..]] {
-      found = cast.find(word, headcount)
-      expect if person < headcount { found == person } else { found is none }
+      found = cast.find_unwed(word, headcount)
+      expect if person < headcount { found == [person] } else { found == [] }
     }
   }
 }
@@ -36,4 +41,12 @@ test "no two of the sixteen share an initial, a surname, a role, a habit or a mo
   expect Set.of(characters.map(character => character.role)).size == 16
   expect Set.of(characters.map(character => character.habit)).size == 16
   expect Set.of(characters.map(character => character.motive)).size == 16
+}
+
+test "no surname can be taken for the start of a first name" {
+  for (woman, man) in names {
+    for surname in surnames {
+      expect not woman.starts_with(surname) and not man.starts_with(surname)
+    }
+  }
 }

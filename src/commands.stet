@@ -40,6 +40,7 @@ pub type Mistake =
   | unknown_command
   | usage(Verb)
   | unknown_name
+  | shared_surname(List<Person>)
   | unknown_question(Int)
   | nobody_accused(Question)
 
@@ -64,7 +65,7 @@ fn parse_move(game: Game, words: [Str]) -> Move {
           else fail Mistake.unknown_question(number)
       )
     } else if word != "and" {
-      people.push(game.serial.cast.find(word, canon.headcount) else fail Mistake.unknown_name)
+      people.push(parse_person(game, word))
     }
   }
 
@@ -86,6 +87,15 @@ fn parse_move(game: Game, words: [Str]) -> Move {
     (:quarrel, [one, other], []) => :quarrel(one, other)
     (:arrive, [], []) => :arrive
     else => fail Mistake.usage(verb)
+  }
+}
+
+fn parse_person(game: Game, word: Str) -> Person {
+  people = game.serial.cast.find(word, game.manuscript().headcount, game.surnames())
+  match people[..] {
+    [] => fail Mistake.unknown_name
+    [person] => person
+    else => fail Mistake.shared_surname(people)
   }
 }
 

@@ -93,6 +93,9 @@ pub fn Game.manuscript(self) -> read Canon { @drafts.last() else @published }
 
 pub fn Game.draft(self) -> List<Scene> { @manuscript().scenes_of(@published.chapter) }
 
+// Returns the surname that each person has now, counting the draft.
+pub fn Game.surnames(self) -> List<Str> { @serial.surnames(@manuscript().scenes) }
+
 // Returns the open questions whose last suspect was taken away by the draft's last scene.
 pub fn Game.newly_stranded(self) -> List<Question> {
   @manuscript().stranded_since(@drafts.get(@drafts.size - 2) else @published)

@@ -285,8 +285,8 @@ pub fn Serial.question(self, question: Question) -> Text {
 // Returns a few words for a question, such as "the poisoned sherry".
 pub fn Serial.label(self, question: Question) -> Text { @case(question.crime).label }
 
-pub fn Serial.names(self, people: [Person]) -> Text {
-  listed(people.map(person => "{@cast.name(person)}"))
+pub fn Serial.names(self, people: [Person], conjunction: Str = "and") -> Text {
+  listed(people.map(person => "{@cast.name(person)}"), conjunction)
 }
 
 fn Serial.case(self, crime: Crime) -> Case {
@@ -303,7 +303,7 @@ fn Serial.about_victim(self, template: Str, crime: Crime) -> Text {
 }
 
 // Joins items as in "a, b and c".
-pub fn listed(items: [Text]) -> Text {
+pub fn listed(items: [Text], conjunction: Str = "and") -> Text {
   if items.size < 2 { return items.join("") }
-  "{items[..items.size - 1].join(", ")} and {items[items.size - 1]}"
+  "{items[..items.size - 1].join(", ")} {conjunction} {items[items.size - 1]}"
 }

@@ -1,6 +1,6 @@
 // The conversation with the player: a line comes in, and a sheet of lines goes out.
 import ./canon { Refusal }
-import ./cast { newcomer_count }
+import ./cast { Person, newcomer_count }
 import ./commands { Action, Mistake }
 import ./desk
 import ./ending { never_answered, show_ending }
@@ -137,11 +137,16 @@ fn ask_who(game: Game) -> Text {
   "Who? The cast are {game.serial.names(game.manuscript().people())}."
 }
 
+fn ask_which(game: Game, namesakes: [Person]) -> Text {
+  "Which {game.surnames()[namesakes[0]]}? {game.serial.names(namesakes, conjunction: "or")}."
+}
+
 fn explain_mistake(game: Game, mistake: Mistake) -> Text {
   match mistake {
     :unknown_command => "That isn't a command. Type `help` for the list."
     :usage(verb) => "Write it as `{verb.usage()}`."
     :unknown_name => ask_who(game)
+    :shared_surname(namesakes) => ask_which(game, namesakes)
     :unknown_question(number) => "There is no question #{number}."
     :nobody_accused(question) => "Nobody stands accused of {game.serial.label(question)}."
   }

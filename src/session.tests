@@ -400,12 +400,15 @@ test "a culprit is unmasked and gaoled under her married name" {
   moves: List<Str> = ["wedding Georgiana Edmund", "print", "reveal Georgiana 1"]
   expect last_reply(moves).starts_with("Draft: Georgiana Carstairs, the housekeeper, is unmasked!")
   expect last_reply(moves + ["cast"]).contains("Georgiana Carstairs (in gaol)")
+  expect last_words(moves + ["haunt Carstairs"]) == "! Which Carstairs? Edmund or Georgiana."
 }
 
 test "a widow keeps her married name, and can pass it on" {
   moves: List<Str> = ["wedding Judith Digby", "murder Digby", "print"]
   expect last_reply(moves + ["cast"]).contains("Judith Marchmont,")
   expect last_words(moves + ["wedding Edmund Judith"]).ends_with(" He is Edmund Marchmont now.")
+  expect last_words(moves + ["wedding Edmund Judith", "clue 1 Marchmont"])
+    == "! Which Marchmont? Digby, Edmund or Judith."
 }
 
 test "a married name outlasts a twist, and doesn't follow the partner's next wedding" {
@@ -413,6 +416,8 @@ test "a married name outlasts a twist, and doesn't follow the partner's next wed
   expect last_words(moves).ends_with(" He is Digby Dunmore now.")
   expect last_reply(moves + ["cast"])
     .contains(each("Digby Dunmore,", "Georgiana Dunmore,", "Judith Marchmont,"))
+  expect last_reply(moves + ["haunt Marchmont"])
+    .contains("#4 Who is the Grey Nun that haunts Judith?")
 }
 
 test "a wedding that's refused changes no name" {
@@ -448,4 +453,25 @@ test "an arrival, an unmasking and a wedding keep the names that they were print
     "She is Georgiana Lovelace now. 11. ",
     "She is Lydia Marchmont now.",
   ]))
+}
+
+test "a shared surname is refused, one that was given up is unknown, and an initial still works" {
+  moves: List<Str> = ["wedding Judith Digby", "haunt marchmont", "haunt Nettleship", "haunt J"]
+  expect last_words(moves[..2]) == "! Which Marchmont? Digby or Judith."
+  expect last_reply(moves[..3]).starts_with("! Who? The cast are ")
+  expect last_reply(moves[..3]).ends_with("1 page left]")
+  expect last_reply(moves).contains("#4 Who is the Grey Nun that haunts Judith?")
+}
+
+test "a shared surname is refused even if only one of the two could make the move" {
+  moves: List<Str> = ["wedding Judith Digby", each("murder Digby", "vanish Digby"), "print"]
+  line = each("haunt Marchmont", "twist haunt Marchmont", "twist quarrel Digby Marchmont")
+  expect last_words(moves + [line]) == "! Which Marchmont? Digby or Judith."
+}
+
+test "a newcomer's surname can be taken once she has arrived" {
+  expect last_reply(["wedding Ambrose Lovelace"]).starts_with("! Who? The cast are ")
+  moves: List<Str> = ["wedding Ambrose Lovelace", "arrive", "wedding Ambrose Lovelace"]
+  expect last_words(moves).ends_with(" He is Ambrose Lovelace now.")
+  expect last_words(moves + ["print", "haunt Lovelace"]) == "! Which Lovelace? Ambrose or Lydia."
 }
