@@ -9,6 +9,7 @@ data Model {
   facts: List<Text> = [],
   // How many there were when each person came.
   questions_before: List<Int> = [0, 0, 0, 0, 0, 0, 0],
+  surnames: List<Text>,
 }
 
 data Step { verb: Text, people: List<Int>, numbers: List<Int> }
@@ -66,7 +67,11 @@ fn Model.apply(edit self, step: Step, witnesses: [Int]) {
     }
   }
 
-  if step.verb == "wedding" { @facts.push("married ({step.people[0]}) ({step.people[1]})") }
+  if step.verb == "wedding" {
+    @facts.push("married ({step.people[0]}) ({step.people[1]})")
+    @surnames[step.people[0]] = @surnames[step.people[1]]
+  }
+
   if step.verb == "reveal" {
     @facts.push("in gaol ({step.people[0]}) after #{@crimes.size}.")
   }
@@ -156,7 +161,10 @@ fn random_step(edit rng: random.Rng, model: Model) -> Step {
 }
 
 fn backstory_model(session: Session) -> Model {
-  var model = Model {}
+  var model = Model {
+    surnames: session.game.serial.cast.characters.map(character => character.birth_surname),
+  }
+
   for scene in session.game.published.scenes {
     if scene.move is :open(mystery, victim, witnesses) {
       model.apply(
@@ -318,6 +326,53 @@ test "nobody is shown anywhere before they arrive" (seed: u64) {
     for stranger in session.game.serial.cast.characters[model.questions_before.size..] {
       expect not shown.contains(stranger.name) and not shown.contains(stranger.birth_surname)
     }
+  }
+}
+
+fn expect_surnames(edit session: Session, model: Model) {
+  characters = copy session.game.serial.cast.characters
+  people = List.filled_by(model.questions_before.size, at => Int(at))
+  cast = words_of(session.respond("cast").lines)
+  for person in people {
+    expect cast.contains("{characters[person].name} {model.surnames[person]}")
+  }
+
+  for surname in characters.map(character => character.birth_surname) {
+    names = people
+      .filter(person => model.surnames[person] == surname)
+      .map(person => characters[person].name)
+
+    // Nobody can quarrel with themselves, so this shows who was meant and writes nothing.
+    reply = words_of(session.respond("quarrel {surname} {names.join(" ")}").lines)
+    expect reply.starts_with(match names.size {
+      0 => "! Who? "
+      1 => "! That takes two different people."
+      else => "! Which {surname}? {names[..names.size - 1].join(", ")} or {names[names.size - 1]}."
+    })
+  }
+}
+
+test "through many weddings, surnames are as the model says and the printed chapters stay" (
+  seed: u64,
+) {
+  var session = Session(seed), rng = random.new(seed)
+  var model = backstory_model(session), story_before = ""
+  while session.ending() is none {
+    // Each chapter starts with a wedding that's undone, and then one that's kept.
+    for is_kept in [false, true] {
+      people = rng.sample(List.filled_by(model.questions_before.size, at => Int(at)), 2)
+      step = Step { verb: "wedding", people, numbers: [] }
+      var wedded = copy model
+      try_move(edit session, edit wedded, step, is_twist: not model.contradicted(step).is_empty())
+      if is_kept { model = wedded } else { _ = session.respond("undo") }
+      expect_surnames(edit session, model)
+    }
+
+    while session.game.pages_left() > 0 { try_random_move(edit session, edit model, edit rng) }
+    story_now = story(edit session)
+    expect story_now.starts_with(story_before)
+    story_before = story_now
+    _ = session.respond("print")
   }
 }
 
