@@ -90,7 +90,29 @@ fn parse_move(game: Game, words: [Str]) -> Move {
   }
 }
 
+// This checks `Cast.find`, so neither may be written in terms of the other.
+spec fn answers_to(game: Game, person: Person, word: Str) -> Bool {
+  person < game.manuscript().headcount
+    and word.size > 0
+    and (game.surname_of(person).lower_ascii() == word.lower_ascii()
+      or game.serial.cast.characters[person].name.lower_ascii().starts_with(word.lower_ascii()))
+}
+
 fn parse_person(game: Game, word: Str) -> Person {
+  // A word means the one person who answers to it, and never chooses between two.
+  claim if succeeds {
+    every person: Person { answers_to(game, person, word) == (person == result) }
+  }
+
+  // It's refused only if nobody answers to it, or several do.
+  claim (fails Mistake.unknown_name) == every person: Person { not answers_to(game, person, word) }
+  claim succeeds or fails Mistake.unknown_name or fails Mistake.shared_surname(_)
+  claim if fails Mistake.shared_surname(namesakes) {
+    namesakes.size >= 2
+      and (every at in 1..namesakes.size { namesakes[at - 1] < namesakes[at] })
+      and every person: Person { namesakes.has(person) == answers_to(game, person, word) }
+  }
+
   people = game.serial.cast.find(word, game.manuscript().headcount, game.surnames())
   match people[..] {
     [] => fail Mistake.unknown_name

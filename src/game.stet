@@ -1,6 +1,7 @@
 // One career: drafting a chapter, printing it, and living with the result.
 import random
 import ./canon { Canon, Scene, continues }
+import ./cast { Person }
 import ./editor { Editor, Memo }
 import ./generator
 import ./plot { Move, Question }
@@ -63,6 +64,10 @@ pub spec fn Game.carries_on_from(self, earlier: Game) -> Bool {
     }
 }
 
+pub spec fn Game.surname_of(self, person: Person) -> Str {
+  @serial.surname_after(@manuscript().scenes, person)
+}
+
 pub fn Game.new(seed: u64) -> Game {
   var rng = random.new(seed)
   serial = Serial.generate(edit rng)
@@ -94,7 +99,11 @@ pub fn Game.manuscript(self) -> read Canon { @drafts.last() else @published }
 pub fn Game.draft(self) -> List<Scene> { @manuscript().scenes_of(@published.chapter) }
 
 // Returns the surname that each person has now, counting the draft.
-pub fn Game.surnames(self) -> List<Str> { @serial.surnames(@manuscript().scenes) }
+pub fn Game.surnames(self) -> List<Str> {
+  claim every person: Person { result[person] == @surname_of(person) }
+
+  @serial.surnames(@manuscript().scenes)
+}
 
 // Returns the open questions whose last suspect was taken away by the draft's last scene.
 pub fn Game.newly_stranded(self) -> List<Question> {
@@ -128,6 +137,16 @@ pub fn Game.write(edit self, move: Move, is_twist: Bool = false) -> Scene {
     every published in (old self).manuscript().facts { not move.contradicts(published.fact) }
   }
 
+  // The first named at a wedding takes the surname that the other has then. No other surname
+  // changes.
+  claim every person: Person {
+    if succeeds and move is :wedding(one, other) and one == person {
+      @surname_of(person) == (old self).surname_of(other)
+    } else {
+      @surname_of(person) == (old self).surname_of(person)
+    }
+  }
+
   var manuscript = copy @manuscript()
   scene = manuscript.write(move, is_twist)
   if move.kind().pages > @pages_left() { fail DeskError.no_room(move.kind().pages, @pages_left()) }
@@ -141,6 +160,20 @@ pub fn Game.undo(edit self) {
   claim if succeeds {
     continues(@manuscript().scenes, (old self).manuscript().scenes)
       and @manuscript().scenes.size == (old self).manuscript().scenes.size - 1
+  }
+
+  // Everyone has the surname that they had before that scene, which is a change only if it was
+  // their own wedding.
+  spec scenes = (old self).manuscript().scenes
+  claim if succeeds {
+    every person: Person {
+      @surname_of(person) == @serial.surname_after(scenes[..scenes.size - 1], person)
+    }
+  }
+
+  claim every person: Person {
+    @surname_of(person) == (old self).surname_of(person)
+      or (succeeds and scenes[scenes.size - 1].move is :wedding(one, _) and one == person)
   }
 
   _ = @drafts.pop() else fail DeskError.blank_draft
@@ -196,6 +229,9 @@ pub fn Game.print(edit self) -> Issue {
   claim if succeeds and (old self).manuscript().has_new_twist() {
     every at, readers in @readership { readers.trust < (old @readership)[at].trust }
   }
+
+  // Going to press changes no surname.
+  claim every person: Person { @surname_of(person) == (old self).surname_of(person) }
 
   if @drafts.is_empty() { fail DeskError.blank_draft }
   var manuscript = copy @manuscript()

@@ -2,7 +2,7 @@
 import random
 import ./canon { Canon, Scene, continues }
 import ./cases { Case }
-import ./cast { Cast, Person }
+import ./cast { Cast, Person, full_cast_size }
 import ./plot { Crime, Fact, Published, Question }
 
 // The names and other particulars that make one serial read differently from another.
@@ -19,10 +19,24 @@ pub fn Serial.generate(edit rng: random.Rng) -> Serial {
   Serial { title, cast: Cast.generate(edit rng), phrasing: u8(rng.below(256)) }
 }
 
+// Traces someone's surname back through the weddings, to the person who was born with it. This
+// checks `surnames`, so neither may be written in terms of the other.
+pub spec fn Serial.surname_after(self, scenes: [Scene], person: Person) -> Str {
+  last = scenes.last() else return @cast.characters[person].birth_surname
+  giver = if last.move is :wedding(one, other) and one == person { other } else { person }
+  @surname_after(scenes[..scenes.size - 1], giver)
+}
+
 // Returns the surname that each person has once these scenes have been played.
 pub fn Serial.surnames(self, scenes: [Scene]) -> List<Str> {
+  claim result.size == full_cast_size
+  claim every person: Person { result[person] == @surname_after(scenes, person) }
+
   var surnames = @cast.characters.map(character => character.birth_surname[..])
-  for scene in scenes {
+  for at, scene in scenes {
+    invariant surnames.size == full_cast_size
+    invariant every person: Person { surnames[person] == @surname_after(scenes[..at], person) }
+
     if scene.move is :wedding(one, other) { surnames[one] = surnames[other] }
   }
 

@@ -1,4 +1,3 @@
-import ./cast { full_cast_size }
 import ./editor { longest_run }
 import ./game { pages_per_chapter }
 import ./plot { Move, Mystery }
