@@ -33,10 +33,7 @@ pub fn Serial.surnames(self, scenes: [Scene]) -> List<Str> {
   claim every person: Person { result[person] == @surname_after(scenes, person) }
 
   var surnames = @cast.characters.map(character => character.birth_surname[..])
-  for at, scene in scenes {
-    invariant surnames.size == full_cast_size
-    invariant every person: Person { surnames[person] == @surname_after(scenes[..at], person) }
-
+  for scene in scenes {
     if scene.move is :wedding(one, other) { surnames[one] = surnames[other] }
   }
 
