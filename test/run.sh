@@ -35,3 +35,15 @@ awk 'BEGIN {
 grep -q 'All 9 newcomers have arrived' out
 test "$(grep -c ', the .*, who ' out)" = 16
 grep -q 'Georgiana Dunmore, the housekeeper, who' out
+
+# A hundred thousand weddings that are called off, and then a surname of ten million bytes.
+{
+  awk 'BEGIN {
+    for (i = 0; i < 3; i++) print "arrive\narrive\narrive\nprint"
+    for (i = 0; i < 100000; i++) print "wedding Nettleship Marchmont\nundo"
+    printf "wedding Lovelace Nettleship\nhaunt Nettleship\nhaunt "
+  }'
+  head -c 10000000 /dev/zero | tr '\0' x
+} | "$PROGRAM" --seed 1 | tail -n 45 > out
+grep -q 'Which Nettleship? Judith or Lydia\.' out
+grep -q 'Who? The cast are' out
