@@ -25,8 +25,13 @@ brings him back, and costs you your readers' trust. Georgiana is out of reach to
 revelation sends its culprit to gaol. To refill the house, `arrive` brings in one of nine newcomers,
 who can be a suspect for any later crime. You're warned when a scene leaves a question with no suspect.
 
+At a wedding, the person named first takes the other's surname, and keeps it if the marriage ends.
+After `wedding Judith Digby` she's Judith Marchmont, so `haunt Marchmont` is refused with "Which
+Marchmont? Digby or Judith." A first name or an initial will always do.
+
 ## What's proved
-The proofs start from a move, a `print` or an `undo`. Getting there from a typed line is only tested.
+The proofs start from a move, a `print` or an `undo`. Getting there from a typed line is only tested,
+except for who a name means.
 
 **The story**
 - No move, undo or later chapter changes a published scene, or adds one to a printed chapter. A
@@ -56,7 +61,13 @@ The proofs start from a move, a `print` or an `undo`. Getting there from a typed
 **The cast**
 - Nine newcomers can arrive, one at a time and in order, and no more. Nobody is in a scene or a fact
   before arriving. That they're shown nowhere else, and that no two characters share an initial, a
-  surname, a role or a habit, is only tested.
+  role or a habit, or start with the same surname, is only tested.
+- At a wedding, the person named first takes the surname that the other has then, and its `undo`
+  gives back the one before. No other move, `undo` or `print` changes a surname. That `cast` and the
+  summaries show the right one is only tested.
+- A typed name is accepted if, and only if, just one person who has arrived answers to it, by the
+  start of their first name or by the surname that they have now, counting the draft. It then means
+  that person. The words of the "Who?" and "Which?" replies are only tested.
 - A crime's suspects are all those who have arrived, aren't dead, missing or in gaol, and aren't
   cleared of it. The warning that none is left is only tested.
 
@@ -89,8 +100,8 @@ The proofs start from a move, a `print` or an `undo`. Getting there from a typed
 Besides what's named above: the printed words and figures, readers' patience and suspense, the
 choice of witnesses and letters, when and why the editor changes the run, and the game's balance,
 which six simple automatic writers check. Random playthroughs are compared with a plain model of the
-facts and questions. The names and questions of all the crimes that the longest run can hold are
-compared with each other.
+facts, questions and surnames. The names and questions of all the crimes that the longest run can hold
+are compared with each other.
 
 ## What's checked at run time
 Indexes, arithmetic, and a few assumptions such as that the first eight chapters don't contradict
