@@ -30,44 +30,46 @@ After `wedding Judith Digby` she's Judith Marchmont, so `haunt Marchmont` is ref
 Marchmont? Digby or Judith." A first name or an initial will always do.
 
 ## What's proved
-The proofs start from a move, a `print` or an `undo`. Getting there from a typed line is only tested,
-except for who a name means.
+The proofs are about what a move, a `print` or an `undo` does. Reading the line that you type, and
+putting the result into words and figures, are only tested, except where a rule below says otherwise.
 
 **The story**
 - No move, undo or later chapter changes a published scene, or adds one to a printed chapter. A
   scene's summary keeps its words whatever is written later. That `story` shows those summaries is
   only tested.
-- A printed chapter has one to three pages, of which a revelation or a wedding takes two. A move is
-  accepted if, and only if, it fits, makes sense, and is a twist just when it has to be. `undo`
-  takes back the draft's last scene and no other.
+- A printed chapter has one to three pages. A revelation or a wedding takes two, and other moves one.
+- A move is accepted if, and only if, it fits, makes sense, and has `twist` just when it contradicts a
+  fact. A quarrel with oneself makes no sense, for example, and nor does a clue to an answered question.
+- `undo` takes back the draft's last scene and no other. That it puts the facts back as they were is
+  only tested.
 
 **The facts**
-- A scene puts on record all that it states, and nothing else: a death, a disappearance, a marriage,
-  a confession and its culprit's arrest, a newcomer's having been far away, or the innocence of a
-  victim, a witness or someone who is cleared.
+- A scene puts on record all that it states: a death, a disappearance, a marriage, a confession and
+  its culprit's arrest, a newcomer's having been far away, or the innocence of a victim, a witness or
+  someone who is cleared. Nothing is on record that no scene stated.
 - A move that contradicts a standing fact is refused unless it's a twist. Those are the moves in
   which the dead, the missing or prisoners take part, the married marry, the cleared confess, a
   newcomer confesses to a crime from before their arrival, or the guilty are cleared, and no others.
 - A fact stands until a twist contradicts it or it runs out. Only three run out: a marriage at the
   murder of either spouse, a disappearance at its answer, and a stay in gaol when the prisoner's last
-  standing confession is taken back. Nobody is in gaol without one.
-- Someone who is brought home by their abductor's unmasking, or freed from gaol in that way, is
-  cleared of the crimes that were done while they were gone. Their return clears them of no others.
-- Nobody is ever on record as guilty of a crime that they're innocent of or were far away for, as two
-  of dead, missing and in gaol, as both dead and married, or as in two marriages. No crime has two
-  culprits. That different crimes have different names in print, even when a written case is used
+  standing confession is taken back. That a fact then stays off the record, until a scene states it
   again, is only tested.
+- Someone who is brought home by their abductor's unmasking, or freed from gaol when their confession
+  is taken back, is cleared of the crimes that were done while they were gone. Their return clears
+  them of no others.
+- Nobody is on record as guilty of a crime that they're cleared of or were far away for. No crime has
+  two culprits, and nobody is in gaol without a standing confession.
+- Nobody is ever two of dead, missing and in gaol, or both dead and married, or in two marriages.
 
 **The cast**
 - Nine newcomers can arrive, one at a time and in order, and no more. Nobody is in a scene or a fact
   before arriving. That they're shown nowhere else, and that no two characters share an initial, a
   role or a habit, or start with the same surname, is only tested.
 - At a wedding, the person named first takes the surname that the other has then, and its `undo`
-  gives back the one before. No other move, `undo` or `print` changes a surname. That `cast` and the
-  summaries show the right one is only tested.
-- A typed name is accepted if, and only if, just one person who has arrived answers to it, by the
-  start of their first name or by the surname that they have now, counting the draft. It then means
-  that person. The words of the "Who?" and "Which?" replies are only tested.
+  gives back the one before. No other move, `undo` or `print` changes a surname.
+- A name that you type is one word: the start of a first name, or the surname that someone has now,
+  counting the draft. If it fits just one person who has arrived, it means that person. If it fits
+  nobody, or several, it's refused.
 - A crime's suspects are all those who have arrived, aren't dead, missing or in gaol, and aren't
   cleared of it. The warning that none is left is only tested.
 
@@ -75,19 +77,20 @@ except for who a name means.
 - Printing a chapter with a twist in it lowers the trust of every circle of readers, by at least
   that circle's price for each fact overturned.
 - Each answer in a revelation earns credit for the clues, up to three, that earlier chapters pointed
-  at that culprit for that crime, even if its case has been reopened since. One with no such clue
-  counts against you, even beside a fair one, and one that a circle has forgotten earns nothing from
-  it. Which questions a circle remembers is only tested.
+  at that culprit for that crime, even if its case has been reopened since. An answer with no such
+  clue counts against you, even beside a fair one. A circle gives no credit for a question that it has
+  forgotten. Which questions it remembers is only tested.
 - A circle cheers if, and only if, one revelation has two or more answers that earn its credit.
-- Trust rises only in a chapter that gives an answer with an earlier clue. Every reward and penalty
-  counts toward sales, and a better total or more trust sells more copies, unless it still sells
-  none. What scenes other than revelations are worth is only tested.
+- Trust rises only in a chapter that gives an answer with an earlier clue.
+- All that pleases or annoys a circle counts toward its sales. It buys more copies than it would have
+  with a worse chapter or less trust, unless it still buys none. What scenes other than revelations
+  are worth is only tested.
 
 **The money and the run**
 - The purse moves only when a chapter is printed, by a shilling for each full hundred copies sold
   that week, less 45 in rent. You're evicted if, and only if, you end two weeks running in debt.
-- Each change to the run comes with a memo and leaves at least two chapters to write. That the memo
-  is shown is only tested.
+- Whenever the editor moves the last chapter, there's a memo, and at least two chapters are left to
+  write. That the memo is shown is only tested.
 - Every run is over by the end of chapter 30, and no line is obeyed once it's over.
 
 **The ending**
@@ -97,11 +100,10 @@ except for who a name means.
   words, and their wrapping, are only tested.
 
 ## What's only tested
-Besides what's named above: the printed words and figures, readers' patience and suspense, the
-choice of witnesses and letters, when and why the editor changes the run, and the game's balance,
-which six simple automatic writers check. Random playthroughs are compared with a plain model of the
-facts, questions and surnames. The names and questions of all the crimes that the longest run can hold
-are compared with each other.
+Besides what's named above: readers' patience and suspense, the choice of witnesses and letters, when
+and why the editor changes the run, and the game's balance, which six simple automatic writers check.
+Random playthroughs are compared with a plain model of the facts, questions and surnames. That no two
+crimes share a name or a question's wording is tested for all the crimes that the longest run can hold.
 
 ## What's checked at run time
 Indexes, arithmetic, and a few assumptions such as that the first eight chapters don't contradict
