@@ -475,3 +475,47 @@ test "a newcomer's surname can be taken once she has arrived" {
   expect last_words(moves).ends_with(" He is Ambrose Lovelace now.")
   expect last_words(moves + ["print", "haunt Lovelace"]) == "! Which Lovelace? Ambrose or Lydia."
 }
+
+// Plays seed 1, and returns the trust that each circle then has.
+fn trust_after(lines: [Str]) -> List<Int> {
+  var session = Session(1)
+  for line in lines { _ = session.respond(line) }
+  session.game.readership.map(readers => readers.trust)
+}
+
+fn never_answering(weeks: Size) -> List<Str> {
+  var lines = List<Str>()
+  for _ in 0..weeks { lines += ["haunt A", "romance A D", "quarrel A D", "print"] }
+  lines
+}
+
+test "each open question beyond four costs trust every week, as a line under the rows says" {
+  (weeks, trust, circulation, last_line) = each(
+    (1, 50, "4,388", "in suspense"),
+    (2, 47, "4,417", "5 questions are open, which costs every circle 3 trust."),
+    (3, 41, "4,539", "6 questions are open, which costs every circle 6 trust."),
+  )
+  expect trust_after(never_answering(weeks)) == [trust, trust, trust, trust]
+  issue = last_reply(never_answering(weeks))
+  expect issue.contains("Circulation {circulation} ") and issue.contains(" {last_line}  You earn")
+}
+
+test "a writer who pleases every circle and never answers is evicted" {
+  ending = last_reply(never_answering(9))
+  expect ending.contains("You owe 43s. Your trunk is on the pavement.")
+  expect ending.contains("breaks off at chapter 17")
+}
+
+test "a fifth question costs nothing if its chapter leaves only four open" {
+  moves: List<Str> = ["haunt A", "print", "theft D", "reveal G 1", "print"]
+  expect trust_after(moves) == [52, 50, 50, 52]
+  expect last_reply(moves).contains("Circulation 4,294 ")
+  expect not last_reply(moves).contains("questions are open")
+}
+
+test "a twist's price comes on top of the cost of open questions" {
+  moves: List<Str> = ["murder A", "theft D", "print", "twist quarrel A D", "print"]
+  expect trust_after(moves[..3]) == [47, 47, 47, 47]
+  expect trust_after(moves) == [32, 36, 41, 38]
+  expect last_reply(moves).contains("Circulation 3,983 ")
+}
