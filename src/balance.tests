@@ -7,6 +7,7 @@ import ./game { Game }
 import ./generator
 import ./plot { Move, Mystery, Question }
 import ./readers { credit }
+import ./session { Session }
 
 type Writer =
   | planner    // plants clues, and answers several questions at once
@@ -107,4 +108,44 @@ test "fair play usually pays the rent, and tying questions together pays better"
 test "one cheap trick nearly always ends in eviction" {
   games = twenty_careers(each(Writer.hoarder, Writer.bluffer, Writer.socialite, Writer.twister))
   expect games.count(game => game.ending() == :evicted) >= 18
+}
+
+// Plays a career that types the same lines every week, with the newest question for each `N`.
+fn routine_career(lines: [Str], seed: u64) -> Game {
+  var session = Session(seed)
+  while session.ending() is none {
+    for line in lines {
+      canon = session.game.manuscript()
+      names = canon.people()
+        .filter(person => canon.is_present(person))
+        .map(person => session.game.serial.cast.name(person))
+      typed = line
+        .replace("N", "{canon.questions().size}")
+        .replace("<one>", names[0])
+        .replace("<other>", names[1])
+      _ = session.respond(typed)
+    }
+
+    _ = session.respond("print")
+  }
+
+  session.game
+}
+
+const diversions: List<Text> = [
+  "romance <one> <other>",
+  "quarrel <one> <other>",
+  "clue N <other>",
+  "arrive",
+]
+
+test "a mystery every week and no answer nearly always ends in debt, whatever fills the other pages" {
+  mystery = each("theft <one>", "blackmail <one>", "haunt <one>")
+  second = each(0..diversions.size)
+  third = each(second..diversions.size)
+  games = List.filled_by(
+    20,
+    seed => routine_career([mystery, diversions[second], diversions[third]], u64(seed)),
+  )
+  expect games.count(game => game.purse.shillings < 0) >= 18
 }

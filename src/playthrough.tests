@@ -314,6 +314,25 @@ test "the run changes only as the printed memos say" (seed: u64) {
   }
 }
 
+test "an issue says what the open questions cost, just when the model has more than four" (
+  seed: u64,
+) {
+  var session = Session(seed), rng = random.new(seed)
+  var model = backstory_model(session)
+  while session.ending() is none {
+    while session.game.pages_left() > 0 { try_random_move(edit session, edit model, edit rng) }
+    lines = session.respond("print").lines
+    last_row = lines.find_where(line => line.starts_with("  Gossips ")) else panic("no such row")
+    open = model.open.size
+    expect lines[last_row + 1]
+      == if open > 4 {
+        "  {open} questions are open, which costs every circle {3 * (open - 4)} trust."
+      } else {
+        ""
+      }
+  }
+}
+
 test "nobody is shown anywhere before they arrive" (seed: u64) {
   var session = Session(seed), rng = random.new(seed)
   var model = backstory_model(session), shown = words_of(session.welcome().lines)

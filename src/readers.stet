@@ -299,11 +299,25 @@ pub fn Readers.read(self, canon: Canon, is_finale: Bool = false) -> Reaction {
     any scene in latest { is_clued_revelation(canon, scene) }
   }
 
-  // All of their feelings count toward trust and sales.
-  claim if not canon.has_new_twist() {
-    result.after.trust == @trust + result.feelings.sum(feeling => feeling.topic.trust)
+  // All of their feelings count toward trust, less 3 for each open question beyond four, whether
+  // they remember it or not. A twist's price comes on top of that sum, which then can't be a gain.
+  spec open = canon.unanswered().size
+  spec net = result.feelings.sum(feeling => feeling.topic.trust) - 3 * max(open - 4, 0)
+  claim result.after.trust
+    == @trust
+      + if canon.has_new_twist() {
+        min(net, 0) - latest.sum(scene => scene.overturns.size) * @circle.twist_cost
+      } else {
+        net
+      }
+
+  // With more than four questions open, no chapter keeps their trust without a clued answer,
+  // however much it pleases them.
+  claim if open > 4 and result.after.trust >= @trust {
+    any scene in latest { is_clued_revelation(canon, scene) }
   }
 
+  // All of their feelings count toward sales, and so does the trust that this chapter leaves.
   claim result.after.copies
     == copies_sold(@copies, result.feelings.sum(feeling => feeling.points), result.after.trust)
 

@@ -132,3 +132,25 @@ test "an arrival pleases Gossips like a quarrel, Romantics like half a romance, 
     ) == points
   }
 }
+
+test "forgotten questions cost trust too, even in the last chapter" {
+  var canon = Canon()
+  (questions, trust) = each((4, 50), (5, 47), (7, 41))
+  for _ in 0..questions { _ = open(edit canon, :theft, ada) }
+  for _ in 0..9 { canon.end_chapter() }
+  circle = each(Circle.all)
+  expect topics(circle, canon) == [:bored]
+  expect Readers { circle }.read(canon, is_finale: each(false, true)).after.trust == trust
+}
+
+test "fair answers are set against the open questions before a twist's price is taken" {
+  var canon = Canon()
+  (left_open, trust) = each((5, 38), (6, 36))
+  for _ in 0..left_open + 2 { _ = open(edit canon, :theft, ada) }
+  questions = canon.unanswered()
+  for question in questions[..2] { _ = canon.write(:clue(question, clara)) }
+  _ = canon.write(:alibi(questions[0], clara))
+  canon.end_chapter()
+  _ = canon.write(:reveal(clara, questions[..2]), is_twist: true)
+  expect Readers { circle: :puzzlers }.read(canon).after.trust == trust
+}
