@@ -1,7 +1,12 @@
 # Notes
 
 ## Open questions about the spec
-None.
+- Is 3 trust a question enough for rule 16? The same three moves every week nearly always end in debt.
+  But a writer who never answers, and varies the mysteries, romances, quarrels, arrivals and weddings,
+  ended in debt in only 84 careers of 100. In the others the editor cut the run to chapter 17 or sooner.
+- Should fair answers pay for open questions in a chapter with a twist? Today they do, since the cost
+  is summed with the chapter's gains before the twist cancels any gain that's left. So a twist with two
+  fair answers (+4) that leaves five open (-3) loses just the twist's price, as it would with four open.
 
 ## Rules that must always hold
 1. What I've published never changes, and a printed chapter reads the same ever after.
@@ -21,6 +26,9 @@ None.
 12. A character's surname changes only at their own wedding, or when I undo it.
 13. A surname that I type never chooses between two people for me.
 14. A married name is no fact, and makes no difference to pages, sales or trust.
+15. Every question beyond four that I leave open costs trust every week. The first four are never
+    charged for in that way.
+16. If I open a mystery every week and answer none, I nearly always end in debt.
 
 ## Other rules that a player would notice
 - Play begins at chapter nine. The first eight chapters are generated, and their facts, clues and
@@ -73,6 +81,8 @@ None.
   ending.
 - `twist` is refused on a move that contradicts nothing. It costs trust for each fact overturned,
   and a chapter with a twist can't win any back. Trust can fall below zero.
+- When a chapter is charged for its open questions, a line under the circles' rows says so: "6
+  questions are open, which costs every circle 6 trust."
 - Readers who have forgotten a question are a little annoyed by its clues, alibis and fair answer,
   and don't count it when they cheer. A reminder comes too late for an answer in its own chapter.
 - An alibi renews readers' patience only if an earlier chapter pointed at that person.

@@ -25,6 +25,10 @@ brings him back, and costs you your readers' trust. Georgiana is out of reach to
 revelation sends its culprit to gaol. To refill the house, `arrive` brings in one of nine newcomers,
 who can be a suspect for any later crime. You're warned when a scene leaves a question with no suspect.
 
+Don't let the questions pile up. Each printed chapter, even the last, costs every circle 3 trust for
+each question beyond four that it leaves open, forgotten or not. That's summed with the chapter's other
+gains and losses of trust, and a twist's price comes on top. Lost trust costs sales from that week on.
+
 At a wedding, the person named first takes the other's surname, and keeps it if the marriage ends.
 After `wedding Judith Digby` she's Judith Marchmont, so `haunt Marchmont` is refused with "Which
 Marchmont? Digby or Judith." A first name or an initial will always do.

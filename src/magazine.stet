@@ -3,7 +3,7 @@ import ./editor { Memo }
 import ./game { Game, Issue }
 import ./letters { Letter }
 import ./purse
-import ./readers { Reaction, Topic }
+import ./readers { Reaction, Topic, backlog_cost }
 import ./sheet { Sheet }
 import ./voices
 
@@ -44,6 +44,12 @@ fn show_circulation(edit sheet: Sheet, game: Game, reactions: [Reaction]) {
   change = reactions.sum(reaction => reaction.after.copies - reaction.before.copies)
   sheet.heading("Circulation {game.circulation().with_commas()} ({signed(change)})")
   sheet.columns(reactions.map(circulation_row), [:left, :right, :right, :left, :right])
+
+  open = game.published.unanswered().size
+  cost = backlog_cost(open)
+  if cost > 0 {
+    sheet.say("{open} questions are open, which costs every circle {cost} trust.", lead: "  ")
+  }
 }
 
 fn circulation_row(reaction: Reaction) -> List<Text> {

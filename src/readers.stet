@@ -7,6 +7,9 @@ pub const max_credit = 3    // The most clues that count toward one answer.
 const threads_followed = 3  // The most questions that keep one reader in suspense.
 const neutral_trust = 50
 
+const free_questions = 4     // The most that a chapter can leave open at no cost.
+pub const question_cost = 3  // The trust that each one beyond those costs every week.
+
 // `memory` is how many chapters a question can go unmentioned, and `patience` how many it can drag
 // on. `payoff` is their pleasure in each clue that's borne out, and `twist_cost` the trust that
 // they lose for each overturned fact.
@@ -275,6 +278,9 @@ fn Circle.suspense(self, canon: Canon, is_finale: Bool) -> List<Feeling> {
   complaints + hooks.first_items(threads_followed)
 }
 
+// Returns the trust that every circle loses when a chapter leaves this many questions open.
+pub fn backlog_cost(open: Size) -> Int { question_cost * max(open - free_questions, 0) }
+
 pub data Readers { circle: Circle, copies: Int = 1000, trust: Int = neutral_trust }
 pub data Reaction { before: Readers, after: Readers, feelings: List<Feeling> }
 
@@ -342,7 +348,7 @@ pub fn Readers.read(self, canon: Canon, is_finale: Bool = false) -> Reaction {
   }
 
   // Nothing else in a chapter can make up for a twist.
-  earned = feelings.sum(feeling => feeling.topic.trust)
+  earned = feelings.sum(feeling => feeling.topic.trust) - backlog_cost(canon.unanswered().size)
   trust = @trust
     + (if overturned.is_empty() {
       earned

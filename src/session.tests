@@ -50,7 +50,7 @@ test "a repeated case opens and asks under its new name" {
 test "answering a repeat sells like any other answer, and leaves the first crime unanswered" {
   moves: List<Str> = ["theft Digby", "reveal Georgiana 7", "print"]
   issue = after_four_thefts(moves)
-  expect issue.contains("Circulation 3,719 (-309)")
+  expect issue.contains("Circulation 3,511 (-445)")
   expect issue.contains(
     "\"Not one prior clue supports your answer to the second stolen racehorse. I have checked twice.\" - Rev. Septimus Pike (Puzzlers)"
   )
@@ -518,4 +518,9 @@ test "a twist's price comes on top of the cost of open questions" {
   expect trust_after(moves[..3]) == [47, 47, 47, 47]
   expect trust_after(moves) == [32, 36, 41, 38]
   expect last_reply(moves).contains("Circulation 3,983 ")
+}
+
+test "`help` gives the cost of open questions" {
+  expect last_reply(["help"])
+    .contains("costs every circle 3 trust for each question beyond four that it leaves open")
 }
