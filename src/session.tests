@@ -21,9 +21,9 @@ test "a clue against someone who has been cleared gets a warning while it can st
   expect reply(edit session, "clue 1 {victim}").contains("By a twist: {victim}+.")
 }
 
-// Plays seed 1, and returns the reply to the last line.
-fn last_reply(lines: [Str]) -> Text {
-  var session = Session(1), last = ""
+// Plays a new game, and returns the reply to the last line.
+fn last_reply(lines: [Str], seed: u64 = 1) -> Text {
+  var session = Session(seed), last = ""
   for line in lines { last = reply(edit session, line) }
   last
 }
@@ -523,4 +523,27 @@ test "a twist's price comes on top of the cost of open questions" {
 test "`help` gives the cost of open questions" {
   expect last_reply(["help"])
     .contains("costs every circle 3 trust for each question beyond four that it leaves open")
+}
+
+test "a cut in a week of rising sales gives the figures that the editor compared" {
+  issue = last_reply([
+    "reveal G 1", "clue 2 J", "print", "reveal J 2", "clue 3 E", "print", "reveal E 3", "haunt D",
+    "print",
+  ])
+  expect issue.contains("Circulation 3,954 (+95)")
+  expect issue.contains(
+    "\"Chapter 8 sold 4,000 copies, and this one 3,954. I have seen the figures, and have had to lie down. Wind it up. You now end at chapter 16, not 20.\""
+  )
+}
+
+test "a longer run in a week of falling sales gives the figures that the editor compared" {
+  moves: List<Str> = [
+    "reveal Felix 1", "haunt Dorothea", "print", "reveal Silas 2", "clue 3 Barnaby", "print",
+    "reveal Barnaby 3", "clue 4 Lydia", "print",
+  ]
+  issue = last_reply(moves, seed: 20)
+  expect issue.contains("Circulation 4,190 (-117)")
+  expect issue.contains(
+    "\"Chapter 8 sold 4,000 copies, and this one 4,190. It sells! Spin it out. You now end at chapter 22, not 20.\""
+  )
 }
