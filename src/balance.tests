@@ -9,7 +9,7 @@ import ./plot { Move, Mystery, Question }
 import ./readers { credit }
 import ./session { Session }
 
-type Writer =
+pub type Writer =
   | planner    // plants clues, and answers several questions at once
   | plodder    // plants clues, and answers one question at a time
   | hoarder    // only opens mysteries
@@ -20,16 +20,19 @@ type Writer =
 fn career(writer: Writer, seed: u64) -> Game {
   var game = Game(seed), rng = random.new(seed)
   while game.ending() is none {
-    while game.pages_left() > 0 {
-      move = next_move(writer, game, edit rng)
-      is_twist = game.manuscript().facts.any(published => move.contradicts(published.fact))
-      _ = game.write(move, is_twist)
-    }
-
+    fill_chapter(writer, edit game, edit rng)
     _ = game.print()
   }
 
   game
+}
+
+pub fn fill_chapter(writer: Writer, edit game: Game, edit rng: random.Rng) {
+  while game.pages_left() > 0 {
+    move = next_move(writer, game, edit rng)
+    is_twist = game.manuscript().facts.any(published => move.contradicts(published.fact))
+    _ = game.write(move, is_twist)
+  }
 }
 
 fn next_move(writer: Writer, game: Game, edit rng: random.Rng) -> Move {

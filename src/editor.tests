@@ -1,3 +1,6 @@
+// Whether the editor will look at this chapter's sales, which only a test may know beforehand.
+pub fn looks_at(editor: Editor, chapter: Int) -> Bool { chapter == editor.next_review }
+
 // Returns the memos of a whole run whose sales change by `trend` each week.
 fn memos_of(seed: Int, trend: i8) -> List<Memo> {
   var editor = Editor(4000, random.new(seed)), memos = List<Memo>(), chapter = 9

@@ -1,3 +1,7 @@
+import random
+import ./balance { Writer, fill_chapter }
+import ./editor { looks_at }
+
 test "an issue shows its chapter, letters, circulation, rent and memo" {
   var game = Game(1)
   _ = game.write(:clue(game.published.unanswered()[2], 0))
@@ -21,4 +25,36 @@ test "the story so far leaves out the draft" {
   _ = game.write(:clue(game.published.unanswered()[0], 0))
   show_story(edit sheet, game)
   expect sheet.lines.filter_map(line => line.cut('.').0.trim().to_int()) == [1, 2, 3, 4, 5, 6, 7, 8]
+}
+
+fn issue_lines(game: Game, issue: Issue) -> List<Text> {
+  var sheet = Sheet()
+  show_issue(edit sheet, game, issue, [])
+  sheet.lines.map(line => "{line.trim()}")
+}
+
+test "a note about sales begins with those at the last look and now, and they bear it out" (
+  seed: u64,
+) {
+  var game = Game(seed), rng = random.new(seed), last_look = 8, sold_then = 4000
+  while game.ending() is none {
+    is_look = looks_at(game.editor, game.published.chapter)
+    fill_chapter(:planner, edit game, edit rng)
+    issue = game.print()
+    sold = game.circulation()
+    page = issue_lines(game, issue).join(" ")
+    if page.cut_text("A note from the editor").1?.cut('"').1 is some(note) {
+      figures = "Chapter {last_look} sold {sold_then.with_commas()} copies, and this one {sold.with_commas()}."
+      expect if sold > sold_then {
+        note.starts_with("{figures} It sells!") or note.starts_with("Splendid work")
+      } else {
+        note.starts_with("{figures} I have seen the figures") or note.starts_with("Our next author")
+      }
+    }
+
+    if is_look {
+      last_look = issue.chapter
+      sold_then = sold
+    }
+  }
 }
