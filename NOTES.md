@@ -89,7 +89,9 @@
 - A kind of scene pleases less if it's in this chapter or the last already. A wedding pays for up to
   three romances between the couple in earlier chapters, and annoys readers if there were none.
 - A chapter may be short, but not empty.
-- The editor looks at sales every two to four weeks, and one time in three goes against them.
+- The editor looks at sales every two to four weeks, and one time in three goes against them. He
+  compares them with those at his last look, even if it brought no note, or at first with chapter 8's.
+  A note that goes with the sales begins "Chapter 8 sold 4,000 copies, and this one 3,954."
 - A writer who is evicted in the week of the last chapter has still finished the serial.
 - The end of the input is the same as `quit`: it prints the ending. Games aren't saved, but the same
   seed and the same lines replay one exactly.

@@ -1,9 +1,11 @@
+fn new_editor(seed: Int) -> Editor { Editor(Sales { chapter: 8, copies: 4000 }, random.new(seed)) }
+
 // Whether the editor will look at this chapter's sales, which only a test may know beforehand.
 pub fn looks_at(editor: Editor, chapter: Int) -> Bool { chapter == editor.next_review }
 
 // Returns the memos of a whole run whose sales change by `trend` each week.
 fn memos_of(seed: Int, trend: i8) -> List<Memo> {
-  var editor = Editor(4000, random.new(seed)), memos = List<Memo>(), chapter = 9
+  var editor = new_editor(seed), memos = List<Memo>(), chapter = 9
   while chapter <= editor.last_chapter {
     if editor.review(chapter, 4000 + chapter * trend) is some(memo) { memos.push(memo) }
     chapter += 1
@@ -31,7 +33,7 @@ test "the editor looks every two to four weeks, and one time in three goes again
 
   var gaps = Set<Int>()
   for seed in 0..100 {
-    var editor = Editor(4000, random.new(seed))
+    var editor = new_editor(seed)
     expect editor.review(10, 4100) is none and editor.review(11, 4100) is not none
     gaps.add(editor.next_review - 11)
   }
@@ -40,8 +42,21 @@ test "the editor looks every two to four weeks, and one time in three goes again
 }
 
 test "sales are compared with those at the editor's last look" (seed: Int) {
-  var editor = Editor(4000, random.new(seed))
+  var editor = new_editor(seed)
   _ = editor.review(11, 6000)
   expect editor.review(editor.next_review, 5000)?.reason is none
     | some(:selling_badly | :gap_to_fill)
+}
+
+test "a note cites the last look, even if that one brought no note" {
+  // The longest run can't be spun out, so a look brings a note only if it cuts the run.
+  var cited = List<Sales>()
+  for seed in 0..20 {
+    var editor = Editor { ..new_editor(seed), last_chapter: longest_run }
+    if editor.review(11, 6000) is none and editor.review(editor.next_review, 5000) is some(memo) {
+      cited.push_unique(memo.last_look)
+    }
+  }
+
+  expect cited == [Sales { chapter: 11, copies: 6000 }]
 }

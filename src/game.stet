@@ -2,7 +2,7 @@
 import random
 import ./canon { Canon, Scene, continues }
 import ./cast { Person }
-import ./editor { Editor, Memo }
+import ./editor { Editor, Memo, Sales }
 import ./generator
 import ./plot { Move, Question }
 import ./prose { Serial }
@@ -73,7 +73,8 @@ pub fn Game.new(seed: u64) -> Game {
   serial = Serial.generate(edit rng)
   published = generator.backstory(seed, edit rng)
   readership = Circle.all.map(circle => Readers { circle })
-  editor = Editor(readership.sum(readers => readers.copies), rng)
+  copies = readership.sum(readers => readers.copies)
+  editor = Editor(Sales { chapter: published.chapter - 1, copies }, rng)
   Game { seed, serial, published, readership, editor }
 }
 

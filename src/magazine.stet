@@ -1,5 +1,5 @@
 // Shows what has gone to press, and what came of it.
-import ./editor { Memo }
+import ./editor { Memo, Sales }
 import ./game { Game, Issue }
 import ./letters { Letter }
 import ./purse
@@ -36,7 +36,7 @@ pub fn show_issue(edit sheet: Sheet, game: Game, issue: Issue, letters: [Letter]
   show_accounts(edit sheet, game)
   if issue.memo is some(memo) {
     sheet.heading("A note from the editor")
-    sheet.say("\"{memo_text(memo)}\"", lead: "  ")
+    sheet.say("\"{memo_text(memo, game.circulation())}\"", lead: "  ")
   }
 }
 
@@ -97,10 +97,12 @@ fn show_accounts(edit sheet: Sheet, game: Game) {
   )
 }
 
-fn memo_text(memo: Memo) -> Text {
+fn memo_text(memo: Memo, circulation: Int) -> Text {
+  Sales { chapter, copies } = memo.last_look
+  figures = "Chapter {chapter} sold {copies.with_commas()} copies, and this one {circulation.with_commas()}."
   reason = match memo.reason {
-    :selling_well => "It sells! Spin it out."
-    :selling_badly => "I have seen the figures, and have had to lie down. Wind it up."
+    :selling_well => "{figures} It sells! Spin it out."
+    :selling_badly => "{figures} I have seen the figures, and have had to lie down. Wind it up."
     :gap_to_fill => "Our next author has been arrested, so you must go on a little."
     :space_wanted => "Splendid work, but the proprietor's niece has written a novel."
   }

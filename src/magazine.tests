@@ -5,7 +5,12 @@ import ./editor { looks_at }
 test "an issue shows its chapter, letters, circulation, rent and memo" {
   var game = Game(1)
   _ = game.write(:clue(game.published.unanswered()[2], 0))
-  issue = Issue { ..game.print(), memo: Memo { reason: :selling_well, was: 20, now: 22 } }
+  last_look = Sales { chapter: 8, copies: 4000 }
+  issue = Issue {
+    ..game.print(),
+    memo: Memo { reason: :selling_well, was: 20, now: 22, last_look },
+  }
+
   var sheet = Sheet()
   show_issue(edit sheet, game, issue, [Letter { circle: :gossips, text: "Well!" }])
   text = sheet.lines.join("\n")
@@ -16,7 +21,7 @@ test "an issue shows its chapter, letters, circulation, rent and memo" {
     "  \"Well!\"\n      - Mrs. Crumb, cook (Gossips)",
     "Circulation {game.circulation().with_commas()} ({game.circulation() - 4000})",
     "You earn {fee}s. and the rent is 45s. You have {fee - 10}s. left.",
-    "You now end at chapter 22, not 20.",
+    "It sells! Spin it out. You\n  now end at chapter 22, not 20.",
   ]))
 }
 
