@@ -547,3 +547,23 @@ test "a longer run in a week of falling sales gives the figures that the editor 
     "\"Chapter 8 sold 4,000 copies, and this one 4,190. It sells! Spin it out. You now end at chapter 22, not 20.\""
   )
 }
+
+test "a good chapter isn't blamed for the sales that lost trust costs, and a thin one still is" {
+  moves: List<Str> = [
+    "twist reveal R 1 2 3",
+    "print",
+    "haunt A",
+    "romance G J",
+    "quarrel A D",
+    "print",
+  ]
+  expect last_reply(moves[..2]).contains("Puzzlers        146  -854  trust -13  -63  lied to")
+  expect last_reply(moves).contains(each([
+    "Puzzlers          0  -146  trust -13  +0  no longer trust you",
+    "Romantics       440   -18  trust 3    +0  no longer trust you",
+    "Thrill-seekers  818   +24  trust 23   +0  a new sensation",
+    "Gossips         569    -9  trust 11   +0  no longer trust you",
+  ]))
+  expect last_reply(["romance A D", "print"])
+    .contains("Thrill-seekers    911  -89  trust 50  +0  too little to hold them")
+}
