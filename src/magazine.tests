@@ -1,6 +1,7 @@
 import random
 import ./balance { Writer, fill_chapter }
 import ./editor { looks_at }
+import ./readers { Readers }
 
 test "an issue shows its chapter, letters, circulation, rent and memo" {
   var game = Game(1)
@@ -60,6 +61,35 @@ test "a note about sales begins with those at the last look and now, and they be
     if is_look {
       last_look = issue.chapter
       sold_then = sold
+    }
+  }
+}
+
+test "a fall that nothing annoying explains is put down to trust just when 50 would have sold more" (
+  seed: u64,
+  writer: Writer,
+) {
+  var game = Game(seed), rng = random.new(seed)
+  while game.ending() is none {
+    fill_chapter(writer, edit game, edit rng)
+    manuscript = copy game.manuscript()
+    is_finale = manuscript.chapter == game.editor.last_chapter
+    for reaction in game.print().reactions {
+      Reaction { before, after, feelings } = reaction
+      is_annoyed = Topic.all.any(
+        topic => feelings.filter(feeling => feeling.topic == topic).sum(feeling => feeling.points)
+          < 0
+      )
+      if is_annoyed or after.copies > before.copies {
+        expect mood(reaction) is not "no longer trust you" | "too little to hold them"
+        continue
+      }
+
+      // These readers take the same chapter, and end the week with a trust of 50.
+      trusting = Readers { ..before, trust: before.trust + 50 - after.trust }
+      would_rise = trusting.read(manuscript, is_finale).after.copies > before.copies
+      expect mood(reaction)
+        == if would_rise { "no longer trust you" } else { "too little to hold them" }
     }
   }
 }
