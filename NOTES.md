@@ -88,6 +88,9 @@
 - An alibi renews readers' patience only if an earlier chapter pointed at that person.
 - A kind of scene pleases less if it's in this chapter or the last already. A wedding pays for up to
   three romances between the couple in earlier chapters, and annoys readers if there were none.
+- A circle's row names what did most to move its sales. If they didn't rise and nothing annoyed it, the
+  row says "no longer trust you" where a trust of 50 would have sold more than last week, and otherwise
+  "too little to hold them".
 - A chapter may be short, but not empty.
 - The editor looks at sales every two to four weeks, and one time in three goes against them. He
   compares them with those at his last look, even if it brought no note, or at first with chapter 8's.

@@ -76,7 +76,12 @@ fn mood(reaction: Reaction) -> Text {
     return top.key.summary
   }
 
-  if direction > 0 { "buying on faith" } else { "too little to hold them" }
+  if direction > 0 { return "buying on faith" }
+  if reaction.would_rise_at_neutral_trust() {
+    "no longer trust you"
+  } else {
+    "too little to hold them"
+  }
 }
 
 fn signed(change: Int) -> Text {

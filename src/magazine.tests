@@ -1,7 +1,7 @@
 import random
 import ./balance { Writer, fill_chapter }
 import ./editor { looks_at }
-import ./readers { Readers }
+import ./readers { Feeling, Readers }
 
 test "an issue shows its chapter, letters, circulation, rent and memo" {
   var game = Game(1)
@@ -92,4 +92,13 @@ test "a fall that nothing annoying explains is put down to trust just when 50 wo
         == if would_rise { "no longer trust you" } else { "too little to hold them" }
     }
   }
+}
+
+test "trust isn't blamed if 50 would only have held sales level" {
+  // Ten points win back the 120 readers in 960 who drift away.
+  (points, words) = each((10, "too little to hold them"), (11, "no longer trust you"))
+  before = Readers { circle: :gossips, copies: 960, trust: 40 }
+  after = Readers { ..before, copies: 810 + 12 * points }
+  feeling = Feeling { topic: :quarrel, subject: :serial, points }
+  expect mood(Reaction { before, after, feelings: [feeling] }) == words
 }

@@ -360,6 +360,12 @@ pub fn Readers.read(self, canon: Canon, is_finale: Bool = false) -> Reaction {
   Reaction { before: self, after: Readers { circle: @circle, copies, trust }, feelings }
 }
 
+// Whether they'd have bought more than last week, if their trust were now what it started at.
+pub fn Reaction.would_rise_at_neutral_trust(self) -> Bool {
+  points = @feelings.sum(feeling => feeling.points)
+  copies_sold(@before.copies, points, neutral_trust) > @before.copies
+}
+
 // An eighth of the readers drift away each week, and a chapter has to win their places back.
 fn copies_sold(last_week: Int, points: Int, trust: Int) -> Int {
   max(last_week - last_week / 8 + 12 * points + 3 * (trust - neutral_trust), 0)
