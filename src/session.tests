@@ -567,3 +567,35 @@ test "a good chapter isn't blamed for the sales that lost trust costs, and a thi
   expect last_reply(["romance A D", "print"])
     .contains("Thrill-seekers    911  -89  trust 50  +0  too little to hold them")
 }
+
+test "a full name writes the same scene as an initial" {
+  (full, short) = each(
+    ("haunt Ambrose Blackwood", "haunt A"),
+    ("clue 1 g dunmore", "clue 1 G"),
+    ("romance Ambrose Blackwood Georgiana Dunmore", "romance A G"),
+  )
+  expect last_reply([full]) == last_reply([short]) and last_reply([full]).starts_with("Draft: ")
+}
+
+test "someone else's surname after a first name is a second person" {
+  expect last_reply(["romance Judith Blackwood"]) == last_reply(["romance Judith Ambrose"])
+  expect last_words(["haunt Judith Blackwood"]) == "! Write it as `haunt NAME`."
+}
+
+test "after a wedding, a full name has the married surname, and says which of the two is meant" {
+  wedding = "wedding Judith Digby"
+  expect last_words([wedding, "haunt Marchmont"]) == "! Which Marchmont? Digby or Judith."
+  expect last_words([wedding, "haunt Judith Nettleship"]).starts_with("! Who? The cast are ")
+  expect last_words([wedding, "romance Judith Marchmont"]) == "! Write it as `romance NAME NAME`."
+  expect last_words([wedding, "haunt Judith Marchmont"])
+    .contains("#4 Who is the Grey Nun that haunts Judith?")
+}
+
+test "`help` says how to name someone, and who changes surname at a wedding" {
+  expect last_reply(["help"]).contains(
+    each(
+      "a full name or an unshared surname will do for a NAME",
+      "The first named at a wedding takes the other's surname.",
+    )
+  )
+}
