@@ -29,6 +29,7 @@
 15. Every question beyond four that I leave open costs trust every week. The first four are never
     charged for in that way.
 16. If I open a mystery every week and answer none, I nearly always end in debt.
+17. A full name, as `cast` prints it now, always means that one person.
 
 ## Other rules that a player would notice
 - Play begins at chapter nine. The first eight chapters are generated, and their facts, clues and
@@ -74,8 +75,10 @@
   follow the partner's later changes. `undo` of the wedding gives back the surname before it.
 - `cast` gives the surnames that people have now, counting the draft. An unmasking or an arrival
   keeps the surname that they had in that scene.
-- A typed surname means whoever has it now, counting the draft, even if they're dead, missing or in
-  gaol. If nobody has it, the reply is "Who?". If several do, the move is refused with "Which
+- A first name or the start of one, directly followed by the surname that this person has now, names
+  that one person. A number or "and" between them makes two names, but a comma counts as a space.
+- Any other typed surname means whoever has it now, counting the draft, even if they're dead, missing
+  or in gaol. If nobody has it, the reply is "Who?". If several do, the move is refused with "Which
   Marchmont? Digby, Edmund or Judith.", in the order of `cast`, even if only one could make the move.
 - Scenes in the draft bind the later pages of the same draft, but only printed ones count in the
   ending.

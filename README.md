@@ -31,7 +31,7 @@ gains and losses of trust, and a twist's price comes on top. Lost trust costs sa
 
 At a wedding, the person named first takes the other's surname, and keeps it if the marriage ends.
 After `wedding Judith Digby` she's Judith Marchmont, so `haunt Marchmont` is refused with "Which
-Marchmont? Digby or Judith." A first name or an initial will always do.
+Marchmont? Digby or Judith." A first name, an initial or a full name as `cast` prints it will always do.
 
 ## What's proved
 The proofs are about what a move, a `print` or an `undo` does. Reading the line that you type, and

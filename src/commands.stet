@@ -58,7 +58,12 @@ fn parse_move(game: Game, words: [Str]) -> Move {
   verb = Verb.from_name(first) else fail Mistake.unknown_command
   canon = game.manuscript()
   var people = List<Person>(), questions = List<Question>()
-  for word in words[1..] {
+  for at in 1..words.size {
+    word = words[at]
+    if people.last() is some(person) and is_full_name(game, person, words[at - 1], word) {
+      continue
+    }
+
     if word.to_int() is some(number) {
       questions.push(
         canon.questions().first_where(question => question.number == number)
@@ -88,6 +93,12 @@ fn parse_move(game: Game, words: [Str]) -> Move {
     (:arrive, [], []) => :arrive
     else => fail Mistake.usage(verb)
   }
+}
+
+// Whether two lowercase words are the start of a person's first name, and their surname now.
+fn is_full_name(game: Game, person: Person, start: Str, surname: Str) -> Bool {
+  game.serial.cast.name(person).lower_ascii().starts_with(start)
+    and game.surnames()[person].lower_ascii() == surname
 }
 
 // This checks `Cast.find`, so neither may be written in terms of the other.

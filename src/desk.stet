@@ -144,7 +144,10 @@ pub fn show_help(edit sheet: Sheet) {
 
   moves.push(["twist MOVE", "", "let a move contradict the facts, and lose trust"])
   sheet.columns(moves)
-  sheet.say("An initial will do for a NAME.", lead: "  ")
+  sheet.say(
+    "An initial, a first name, a full name or an unshared surname will do for a NAME. The first named at a wedding takes the other's surname.",
+    lead: "  ",
+  )
 
   sheet.heading("Other commands")
   for action in Action.all { actions.push([action.name, action.effect]) }

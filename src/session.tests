@@ -465,7 +465,7 @@ test "a shared surname is refused, one that was given up is unknown, and an init
 
 test "a shared surname is refused even if only one of the two could make the move" {
   moves: List<Str> = ["wedding Judith Digby", each("murder Digby", "vanish Digby"), "print"]
-  line = each("haunt Marchmont", "twist haunt Marchmont", "twist quarrel Digby Marchmont")
+  line = each("haunt Marchmont", "twist haunt Marchmont", "twist quarrel Digby and Marchmont")
   expect last_words(moves + [line]) == "! Which Marchmont? Digby or Judith."
 }
 
