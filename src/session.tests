@@ -599,3 +599,13 @@ test "`help` says how to name someone, and who changes surname at a wedding" {
     )
   )
 }
+
+test "`help` warns that a career isn't saved, and says how to replay one" {
+  expect last_reply(["help"]).contains(
+    each(
+      "A career isn't saved",
+      "Ctrl-D ends it for good.",
+      "The same seed and the same lines replay a game",
+    )
+  )
+}
