@@ -14,7 +14,8 @@ pub type Session { pub readonly game: Game, postbag: Postbag = Postbag(), has_qu
   // No line that's typed swaps the game for one with another past.
   claim every method { @game.carries_on_from(old @game) }
 
-pub fn Session.new(seed: u64) -> Session { Session { game: Game(seed) } }
+// A session uses no ports, so the same seed and the same lines replay a game, as `help` promises.
+pub fn Session.new(seed: u64) -> Session uses nothing { Session { game: Game(seed) } }
 
 pub fn Session.ending(self) -> Ending? {
   claim (result is none) == (not @has_quit and @game.ending() is none)
@@ -22,7 +23,7 @@ pub fn Session.ending(self) -> Ending? {
   if @has_quit { :walked_out } else { @game.ending() }
 }
 
-pub fn Session.welcome(self) -> Sheet {
+pub fn Session.welcome(self) -> Sheet uses nothing {
   claim if @ending() is not none { result.ends_with(never_answered(@game)) }
 
   var sheet = Sheet()
@@ -47,7 +48,7 @@ pub fn Session.welcome(self) -> Sheet {
   sheet
 }
 
-pub fn Session.respond(edit self, line: Str) -> Sheet {
+pub fn Session.respond(edit self, line: Str) -> Sheet uses nothing {
   require @ending() is none
   proved require @ending() is none
   claim if @ending() is not none { result.ends_with(never_answered(@game)) }

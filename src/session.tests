@@ -609,3 +609,12 @@ test "`help` warns that a career isn't saved, and says how to replay one" {
     )
   )
 }
+
+test "the warning in `help` names each command that ends a career, and no other" {
+  action = each(Action.all)
+  var session = Session(1)
+  help = reply(edit session, "help")
+  warning = help.cut_text("A career isn't saved").1?.cut('.').0 else ""
+  _ = session.respond(action.name)
+  expect warning.contains("`{action.name}`") == (session.ending() is not none)
+}
