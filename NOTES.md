@@ -99,5 +99,4 @@
   compares them with those at his last look, even if it brought no note, or at first with chapter 8's.
   A note that goes with the sales begins "Chapter 8 sold 4,000 copies, and this one 3,954."
 - A writer who is evicted in the week of the last chapter has still finished the serial.
-- The end of the input is the same as `quit`: it prints the ending. Games aren't saved, but the same
-  seed and the same lines replay one exactly.
+- The end of the input is the same as `quit`: it prints the ending.

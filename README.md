@@ -9,6 +9,9 @@ chapter's summary, readers' letters and the circulation.
     tmp/main             # a new serial
     tmp/main --seed 1    # the same serial every time
 
+A career isn't saved, so `quit` or Ctrl-D ends it for good. The same seed and the same lines replay a
+game, and its opening banner shows the seed.
+
 Type one command on each line. `help` lists them all. With seed 1, these lines plant two clues, and
 a week later settle two questions with one revelation and open another:
 

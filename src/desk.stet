@@ -152,6 +152,10 @@ pub fn show_help(edit sheet: Sheet) {
   sheet.heading("Other commands")
   for action in Action.all { actions.push([action.name, action.effect]) }
   sheet.columns(actions)
+  sheet.say(
+    "A career isn't saved, so `quit` or Ctrl-D ends it for good. The same seed and the same lines replay a game: start with `--seed N`.",
+    lead: "  ",
+  )
 
   sheet.heading("The trade")
   for tip in advice { sheet.say(tip, lead: "  - ") }
