@@ -89,8 +89,10 @@
 - Readers who have forgotten a question are a little annoyed by its clues, alibis and fair answer,
   and don't count it when they cheer. A reminder comes too late for an answer in its own chapter.
 - An alibi renews readers' patience only if an earlier chapter pointed at that person.
-- A kind of scene pleases less if it's in this chapter or the last already. A wedding pays for up to
-  three romances between the couple in earlier chapters, and annoys readers if there were none.
+- A kind of scene pleases less if it's in this chapter or the last already, except for a revelation.
+- A wedding pays for up to three romances between the couple in earlier chapters, and annoys readers
+  if there were none.
+- A crime's ninth clue may repeat the evidence of an earlier one.
 - A circle's row names what did most to move its sales. If they didn't rise and nothing annoyed it, the
   row says "no longer trust you" where a trust of 50 would have sold more than last week, and otherwise
   "too little to hold them".
