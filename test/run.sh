@@ -23,6 +23,7 @@ cat "$(dirname "$0")/career.txt" >> moves
 grep -q 'Chapter 16, THE LAST' last
 tail -n 20 last > out
 grep -q 'concludes with chapter 16' out
+grep -q 'Circulation  4,555' out
 grep -q '5 opened, 5 answered, 5 of them fairly' out
 grep -q 'Every question has its answer' out
 
@@ -47,3 +48,12 @@ grep -q 'Georgiana Dunmore, the housekeeper, who' out
 } | "$PROGRAM" --seed 1 | tail -n 45 > out
 grep -q 'Which Nettleship? Judith or Lydia\.' out
 grep -q 'Who? The cast are' out
+
+# Half a million full names on a line are just a mistake, and one of them is a person.
+awk 'BEGIN {
+  printf "wedding Judith Digby\nhaunt"
+  for (i = 0; i < 500000; i++) printf " Judith Marchmont"
+  print "\nhaunt Judith Marchmont"
+}' | "$PROGRAM" --seed 1 > out
+grep -q 'Write it as `haunt NAME`' out
+grep -q 'Who is the Grey Nun that haunts Judith?' out
