@@ -34,7 +34,8 @@ gains and losses of trust, and a twist's price comes on top. Lost trust costs sa
 
 At a wedding, the person named first takes the other's surname, and keeps it if the marriage ends.
 After `wedding Judith Digby` she's Judith Marchmont, so `haunt Marchmont` is refused with "Which
-Marchmont? Digby or Judith." A first name, an initial or a full name as `cast` prints it will always do.
+Marchmont? Digby or Judith." A first name, an initial or a full name as `cast` prints it will always
+do.
 
 ## What's proved
 The proofs are about what a move, a `print` or an `undo` does. Reading the line that you type, and
@@ -74,9 +75,9 @@ putting the result into words and figures, are only tested, except where a rule 
   role or a habit, or start with the same surname, is only tested.
 - At a wedding, the person named first takes the surname that the other has then, and its `undo`
   gives back the one before. No other move, `undo` or `print` changes a surname.
-- A name that you type is one word: the start of a first name, or the surname that someone has now,
-  counting the draft. If it fits just one person who has arrived, it means that person. If it fits
-  nobody, or several, it's refused.
+- A one-word name is the start of a first name, or the surname that someone has now, counting the
+  draft. If it fits just one person who has arrived, it means that person. If it fits nobody, or
+  several, it's refused. That a full name is read as one person is only tested.
 - A crime's suspects are all those who have arrived, aren't dead, missing or in gaol, and aren't
   cleared of it. The warning that none is left is only tested.
 
@@ -88,7 +89,10 @@ putting the result into words and figures, are only tested, except where a rule 
   clue counts against you, even beside a fair one. A circle gives no credit for a question that it has
   forgotten. Which questions it remembers is only tested.
 - A circle cheers if, and only if, one revelation has two or more answers that earn its credit.
-- Trust rises only in a chapter that gives an answer with an earlier clue.
+- A chapter costs every circle 3 trust for each question beyond four that it leaves open, summed with
+  its other gains and losses. A twist cancels any gain that's left, and its price comes on top.
+- Trust rises only in a chapter that gives an answer with an earlier clue. In any other chapter that
+  leaves more than four questions open, it falls.
 - All that pleases or annoys a circle counts toward its sales. It buys more copies than it would have
   with a worse chapter or less trust, unless it still buys none. What scenes other than revelations
   are worth is only tested.
@@ -108,9 +112,11 @@ putting the result into words and figures, are only tested, except where a rule 
 
 ## What's only tested
 Besides what's named above: readers' patience and suspense, the choice of witnesses and letters, when
-and why the editor changes the run, and the game's balance, which six simple automatic writers check.
-Random playthroughs are compared with a plain model of the facts, questions and surnames. That no two
-crimes share a name or a question's wording is tested for all the crimes that the longest run can hold.
+and why the editor changes the run, the figures in his notes, the words that end each circle's row, and
+the game's balance, which is checked by six simple automatic writers and thirty routines that never
+answer. Random playthroughs are compared with a plain model of the facts, questions and surnames. That
+no two crimes share a name or a question's wording is tested for all the crimes that the longest run
+can hold.
 
 ## What's checked at run time
 Indexes, arithmetic, and a few assumptions such as that the first eight chapters don't contradict
