@@ -1,5 +1,5 @@
 import ./plot { Mystery }
-import ./stories { ada, barnaby, clara, digby, horace, open }
+import ./story_helpers { ada, barnaby, clara, digby, horace, open }
 
 test "one revelation answers several questions, and leaves the others open" {
   var canon = Canon()

@@ -1,5 +1,5 @@
 import ./readers { Reaction, Readers }
-import ./stories { ada, alphabet_serial, barnaby }
+import ./story_helpers { ada, alphabet_serial, barnaby }
 
 fn reaction(circle: Circle, felt: [(Topic, Int)]) -> Reaction {
   feelings =

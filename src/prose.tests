@@ -1,7 +1,7 @@
 import ./editor { longest_run }
 import ./game { pages_per_chapter }
 import ./plot { Move, Mystery }
-import ./stories { ada, alphabet_serial, barnaby, clara, open }
+import ./story_helpers { ada, alphabet_serial, barnaby, clara, open }
 
 expect listed([]) == "" and listed(["a"]) == "a" and listed(["a", "b", "c"]) == "a, b and c"
 

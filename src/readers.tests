@@ -1,4 +1,4 @@
-import ./stories { ada, barnaby, clara, open }
+import ./story_helpers { ada, barnaby, clara, open }
 
 fn topics(circle: Circle, canon: Canon) -> List<Topic> {
   Readers { circle }.read(canon).feelings.map(feeling => feeling.topic)
