@@ -1,3 +1,5 @@
+import ./sheet { unwrapped }
+
 test "the desk tells published clues from drafted ones, and warns of those that need a twist" {
   var game = Game(1), sheet = Sheet()
   question = game.published.unanswered()[2]
@@ -7,7 +9,7 @@ test "the desk tells published clues from drafted ones, and warns of those that 
   _ = game.write(:clue(question, suspect))
   _ = game.write(:clue(question, question.crime.victim))
   show_question(edit sheet, game, question)
-  text = sheet.lines.map(line => line.trim()).join(" ")
+  text = unwrapped(sheet)
   expect text.contains("Could be: {game.serial.cast.name(suspect)}*+,")
   expect text.contains("By a twist: {game.serial.cast.name(question.crime.victim)}+.")
 }
@@ -22,7 +24,7 @@ test "each circle has one stance on each open question" (seed: u64) {
   game = Game(seed)
   var sheet = Sheet()
   show_readers(edit sheet, game)
-  text = sheet.lines.map(line => line.trim()).join(" ")
+  text = unwrapped(sheet)
   for question in game.published.unanswered() {
     expect text.count(game.serial.label(question)) == 4
   }

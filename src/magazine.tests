@@ -2,6 +2,7 @@ import random
 import ./balance { Writer, fill_chapter }
 import ./editor { looks_at }
 import ./readers { Feeling, Readers }
+import ./sheet { as_printed, unwrapped }
 
 test "an issue shows its chapter, letters, circulation, rent and memo" {
   var game = Game(1)
@@ -14,7 +15,7 @@ test "an issue shows its chapter, letters, circulation, rent and memo" {
 
   var sheet = Sheet()
   show_issue(edit sheet, game, issue, [Letter { circle: :gossips, text: "Well!" }])
-  text = sheet.lines.join("\n")
+  text = as_printed(sheet)
   fee = game.circulation() / 100
   expect text.contains(each([
     ", CHAPTER 9 ==",
@@ -33,10 +34,10 @@ test "the story so far leaves out the draft" {
   expect sheet.lines.filter_map(line => line.cut('.').0.trim().to_int()) == [1, 2, 3, 4, 5, 6, 7, 8]
 }
 
-fn issue_lines(game: Game, issue: Issue) -> List<Text> {
+fn issue_text(game: Game, issue: Issue) -> Text {
   var sheet = Sheet()
   show_issue(edit sheet, game, issue, [])
-  sheet.lines.map(line => "{line.trim()}")
+  unwrapped(sheet)
 }
 
 test "a note about sales begins with those at the last look and now, and they bear it out" (
@@ -48,7 +49,7 @@ test "a note about sales begins with those at the last look and now, and they be
     fill_chapter(:planner, edit game, edit rng)
     issue = game.print()
     sold = game.circulation()
-    page = issue_lines(game, issue).join(" ")
+    page = issue_text(game, issue)
     if page.cut_text("A note from the editor").1?.cut('"').1 is some(note) {
       figures = "Chapter {last_look} sold {sold_then.with_commas()} copies, and this one {sold.with_commas()}."
       expect if sold > sold_then {

@@ -1,6 +1,7 @@
 // Types random commands, and compares the game with a plain model of what has been established.
 import random
 import ./session { Session }
+import ./sheet { as_printed, single_spaced, unwrapped }
 
 // Crimes go by the number of the first question about them, and facts are words such as "dead (3)".
 data Model {
@@ -217,8 +218,7 @@ fn try_move(edit session: Session, edit model: Model, step: Step, is_twist: Bool
 
 // Returns the story so far, without the prompt that follows it.
 fn story(edit session: Session) -> Text {
-  lines = session.respond("story").lines
-  lines[..lines.size - 2].join("\n")
+  as_printed(session.respond("story")).cut_text("\n\n[Chapter").0
 }
 
 test "moves are refused, the story grows and the ending reads as the model says" (seed: u64) {
@@ -243,8 +243,6 @@ test "moves are refused, the story grows and the ending reads as the model says"
   }
 }
 
-fn words_of(lines: [Text]) -> Text { lines.join(" ").words().list().join(" ") }
-
 test "the issue and the story give every scene of a chapter, in the words of its draft" (
   seed: u64,
 ) {
@@ -253,12 +251,12 @@ test "the issue and the story give every scene of a chapter, in the words of its
   while session.ending() is none {
     while session.game.pages_left() > 0 { try_random_move(edit session, edit model, edit rng) }
     chapter = session.game.published.chapter
-    desk = words_of(session.respond("desk").lines)
+    desk = single_spaced(session.respond("desk"))
     draft = desk.cut_text(" [Chapter").0.split_text(" Draft: ").list()[1..].join(" ")
 
-    expect words_of(session.respond("print").lines).contains("= {draft} -- Letters")
+    expect single_spaced(session.respond("print")).contains("= {draft} -- Letters")
     if session.ending() is none {
-      expect words_of(session.respond("story").lines).contains(" {chapter}. {draft} [Chapter")
+      expect single_spaced(session.respond("story")).contains(" {chapter}. {draft} [Chapter")
     }
   }
 }
@@ -304,7 +302,7 @@ test "the run changes only as the printed memos say" (seed: u64) {
     place = if chapter == last_chapter { ", THE LAST" } else { " of {last_chapter}" }
     expect session.respond("").lines.has("[Chapter {chapter}{place}: full, so `print` or `undo`]")
 
-    issue = session.respond("print").lines.map(line => line.trim()).join(" ")
+    issue = unwrapped(session.respond("print"))
     expect issue.contains("concludes with chapter {chapter}.") == (chapter == last_chapter)
     if issue.cut_text("You now end at chapter ").1 is some(rest) {
       last_chapter = rest.cut(',').0.to_int() else panic("the memo names no chapter")
@@ -335,11 +333,11 @@ test "an issue says what the open questions cost, just when the model has more t
 
 test "nobody is shown anywhere before they arrive" (seed: u64) {
   var session = Session(seed), rng = random.new(seed)
-  var model = backstory_model(session), shown = words_of(session.welcome().lines)
+  var model = backstory_model(session), shown = single_spaced(session.welcome())
   while session.ending() is none {
     while session.game.pages_left() > 0 { try_random_move(edit session, edit model, edit rng) }
     for line in ["cast", "facts", "haunt zebedee", "print"] {
-      shown += session.respond(line).lines.join(" ")
+      shown += unwrapped(session.respond(line))
     }
 
     for stranger in session.game.serial.cast.characters[model.questions_before.size..] {
@@ -351,7 +349,7 @@ test "nobody is shown anywhere before they arrive" (seed: u64) {
 fn expect_surnames(edit session: Session, model: Model) {
   characters = copy session.game.serial.cast.characters
   people = List.filled_by(model.questions_before.size, at => Int(at))
-  cast = words_of(session.respond("cast").lines)
+  cast = single_spaced(session.respond("cast"))
   for person in people {
     expect cast.contains("{characters[person].name} {model.surnames[person]}")
   }
@@ -362,7 +360,7 @@ fn expect_surnames(edit session: Session, model: Model) {
       .map(person => characters[person].name)
 
     // Nobody can quarrel with themselves, so this shows who was meant and writes nothing.
-    reply = words_of(session.respond("quarrel {surname} {names.join(" ")}").lines)
+    reply = single_spaced(session.respond("quarrel {surname} {names.join(" ")}"))
     expect reply.starts_with(match names.size {
       0 => "! Who? "
       1 => "! That takes two different people."

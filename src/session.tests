@@ -1,6 +1,6 @@
-fn reply(edit session: Session, line: Str) -> Text {
-  session.respond(line).lines.map(row => row.trim()).join(" ")
-}
+import ./sheet { unwrapped }
+
+fn reply(edit session: Session, line: Str) -> Text { unwrapped(session.respond(line)) }
 
 test "a contradiction is refused with the fact that it breaks, and goes through as a twist" {
   var session = Session(1)

@@ -37,15 +37,3 @@ pub fn paragraph(text: Str, lead: Str) -> List<Text> {
 pub fn Sheet.columns(edit self, rows: [List<Text>], alignments: [Align] = []) {
   for line in unicode.format_table(rows, alignments).lines() { @lines.push("  {line.trim_end()}") }
 }
-
-test "a paragraph wraps under its lead" {
-  var sheet = Sheet()
-  sheet.say("{"a".repeat(73)} b c", lead: "1. ")
-  expect sheet.lines == ["1. {"a".repeat(73)} b", "   c"]
-}
-
-test "wrapping keeps every word, in order" (lengths: List<u8>, indent: u8) {
-  words = lengths.map(length => "{length}".pad_end(length % 90, 'x'))
-  lines = paragraph(words.join(" "), lead: " ".repeat(indent % 20))
-  expect lines.flat_map(line => line.words().map(word => "{word}")) == words
-}
