@@ -1,6 +1,4 @@
-import ./sheet { unwrapped }
-
-fn reply(edit session: Session, line: Str) -> Text { unwrapped(session.respond(line)) }
+import ./play/helpers { last_reply, last_words, reply, session_after, trust_after, trust_lost }
 
 test "a contradiction is refused with the fact that it breaks, and goes through as a twist" {
   var session = Session(1)
@@ -19,13 +17,6 @@ test "a clue against someone who has been cleared gets a warning while it can st
   var session = Session(1)
   victim = copy session.game.serial.cast.name(session.game.published.unanswered()[0].crime.victim)
   expect reply(edit session, "clue 1 {victim}").contains("By a twist: {victim}+.")
-}
-
-// Plays a new game, and returns the reply to the last line.
-fn last_reply(lines: [Str], seed: u64 = 1) -> Text {
-  var session = Session(seed), last = ""
-  for line in lines { last = reply(edit session, line) }
-  last
 }
 
 // With the racehorse of chapter six, this first uses up the four written thefts.
@@ -213,10 +204,9 @@ test "the desk and `readers` say that a question is forgotten just when its answ
 // The first to arrive with seed 1.
 fn newcomer() -> Text { Game(1).serial.cast.name(7) }
 
-// Plays seed 1, and returns the initial of each person that `cast` then lists.
+// Returns the initial of each person that `cast` then lists.
 fn initials_after(lines: [Str]) -> List<u8> {
-  var session = Session(1)
-  for line in lines { _ = session.respond(line) }
+  var session = session_after(lines)
   session.respond("cast").lines.filter(line => line.contains(", the ")).map(line => line[2])
 }
 
@@ -260,13 +250,6 @@ test "a newcomer is no suspect for the crimes before their arrival" {
     .starts_with("! You have written that {newcomer()} was far away until arriving (ch. 9). ")
   expect last_reply(["arrive", "alibi 1 {newcomer()}"])
     .starts_with("! They have been cleared of that already.")
-}
-
-// Plays seed 1, and returns how much trust each circle loses when the draft is then printed.
-fn trust_lost(lines: [Str]) -> List<Int> {
-  var session = Session(1)
-  for line in lines { _ = session.respond(line) }
-  session.game.print().reactions.map(reaction => reaction.before.trust - reaction.after.trust)
 }
 
 test "one twist unmasks a newcomer for several earlier crimes, at one price" {
@@ -371,9 +354,6 @@ test "any kind of scene warns, once for each question that it strands" {
   expect alibi.count("Nobody is left") == 1 and alibi.contains("to answer for #1.")
 }
 
-// Plays seed 1, and returns the reply to the last line, without the prompt that follows it.
-fn last_words(lines: [Str]) -> Text { last_reply(lines).cut_text("[Chapter").0.trim() }
-
 test "the first named at a wedding takes the other's surname, which is no fact and takes no page" {
   moves: List<Str> = ["wedding Judith Digby"]
   expect last_words(moves)
@@ -474,13 +454,6 @@ test "a newcomer's surname can be taken once she has arrived" {
   moves: List<Str> = ["wedding Ambrose Lovelace", "arrive", "wedding Ambrose Lovelace"]
   expect last_words(moves).ends_with(" He is Ambrose Lovelace now.")
   expect last_words(moves + ["print", "haunt Lovelace"]) == "! Which Lovelace? Ambrose or Lydia."
-}
-
-// Plays seed 1, and returns the trust that each circle then has.
-fn trust_after(lines: [Str]) -> List<Int> {
-  var session = Session(1)
-  for line in lines { _ = session.respond(line) }
-  session.game.readership.map(readers => readers.trust)
 }
 
 fn never_answering(weeks: Size) -> List<Str> {
