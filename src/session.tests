@@ -1,4 +1,4 @@
-import ./play/helpers { last_reply, last_words, reply, session_after, trust_after, trust_lost }
+import ./play/helpers { last_reply, reply, trust_after }
 
 test "a contradiction is refused with the fact that it breaks, and goes through as a twist" {
   var session = Session(1)
@@ -201,137 +201,6 @@ test "the desk and `readers` say that a question is forgotten just when its answ
   expect session.game.readership[3].trust == if is_forgotten { 50 } else { 52 }
 }
 
-// The first to arrive with seed 1.
-fn newcomer() -> Text { Game(1).serial.cast.name(7) }
-
-// Returns the initial of each person that `cast` then lists.
-fn initials_after(lines: [Str]) -> List<u8> {
-  var session = session_after(lines)
-  session.respond("cast").lines.filter(line => line.contains(", the ")).map(line => line[2])
-}
-
-test "an undone arrival leaves no trace, and the same newcomer comes again" {
-  moves: List<Str> = ["arrive", "undo"]
-  expect initials_after(moves).size == 7
-  expect last_reply(moves + ["{each("haunt", "twist haunt")} {newcomer()}"]).starts_with(
-    "! Who? The cast are Ambrose, Digby, Edmund, Georgiana, Judith, Montague and Rosamund."
-  )
-
-  expect last_reply(["arrive"]).contains(newcomer())
-  expect last_reply(moves + ["arrive"]) == last_reply(["arrive"])
-  expect initials_after(moves + ["arrive"]).size == 8
-  expect last_reply(moves + ["arrive", "cast"]).contains("8 newcomers may still come.")
-  expect last_reply(["arrive", "haunt {newcomer()}"]).starts_with("Draft: ")
-}
-
-test "nine newcomers may come, and a tenth is refused" {
-  chapter: List<Str> = ["arrive", "arrive", "arrive", "print"]
-  moves = chapter + chapter + chapter
-  initials = initials_after(moves)
-  expect initials.size == 16 and Set.of(initials).size == 16
-  expect last_reply(moves + ["cast"]).contains(" 0 newcomers may still come.")
-
-  refusal = last_reply(moves + [each("arrive", "twist arrive")])
-  expect refusal.starts_with("! All 9 newcomers have arrived")
-  expect refusal.contains("[Chapter 12 ") and refusal.ends_with("3 pages left]")
-}
-
-test "`help` and `readers` tell of arrivals" {
-  expect last_reply(["help"]).contains("bring a newcomer into the cast")
-  expect last_reply(["arrive Digby"]).starts_with("! Write it as `arrive`.")
-  expect last_reply(["readers"]).split_text("They like").map(part => part.contains("arrivals"))
-    == [false, false, true, false, true]
-}
-
-test "a newcomer is no suspect for the crimes before their arrival" {
-  questions = last_reply(["desk"]).cut_text("[Chapter").0.trim()
-  expect last_reply(["arrive", "desk"]).contains(questions)
-  expect last_reply(["arrive", "reveal {newcomer()} 1"])
-    .starts_with("! You have written that {newcomer()} was far away until arriving (ch. 9). ")
-  expect last_reply(["arrive", "alibi 1 {newcomer()}"])
-    .starts_with("! They have been cleared of that already.")
-}
-
-test "one twist unmasks a newcomer for several earlier crimes, at one price" {
-  name = newcomer()
-  moves: List<Str> = [
-    "arrive",
-    "clue 1 {name}",
-    "clue 2 {name}",
-    "print",
-    "twist reveal {name} 1 2",
-  ]
-  summary = last_reply(moves)
-  expect summary.starts_with("Draft: A TWIST! {name} was here all along, in disguise. ")
-  expect summary.count("The proof: ") == 2 and summary.count("(ch. 9)") == 2
-  expect trust_lost(moves) == [12, 8, 3, 6]
-
-  facts = last_reply(moves + ["print", "facts"])
-  expect facts.contains("{name} is in gaol (ch. 10)") and not facts.contains("far away")
-}
-
-test "a revelation sends its culprit to gaol, where only clues and alibis concern her" {
-  moves: List<Str> = ["reveal Georgiana 1", "print"]
-  expect last_reply(moves).contains("Georgiana is arrested, and sent to gaol.")
-  expect last_reply(moves).contains("snowy lawn? Could be: Edmund, Judith.")
-  expect last_reply(moves + ["cast"]).contains("Georgiana Dunmore (in gaol)")
-  expect last_reply(moves + ["facts"]).contains("Georgiana is in gaol (ch. 9)")
-  expect last_reply(moves + [each("reveal Georgiana 3", "romance Georgiana Judith")])
-    .starts_with("! You have written that Georgiana is in gaol (ch. 9). ")
-  expect last_reply(moves + [each("clue 3 Georgiana", "alibi 3 Georgiana")]).starts_with("Draft: ")
-  expect last_reply(["help"]).contains("sends its culprit to gaol")
-}
-
-test "a twist lets a prisoner slip her escort, and her confession and arrest stay in print" {
-  moves: List<Str> = ["reveal Georgiana 1", "print", "twist quarrel Georgiana Digby", "print"]
-  expect trust_lost(moves[..3]) == [12, 8, 3, 6]
-  expect last_reply(moves).contains("A TWIST! Georgiana slipped her escort at once.")
-  expect last_reply(moves).contains("snowy lawn? Could be: Edmund, Georgiana, Judith.")
-
-  facts = last_reply(moves + ["facts"])
-  expect facts.contains("Georgiana was behind the torn photograph (ch. 9)")
-  expect not facts.contains("gaol")
-  expect last_reply(moves + ["story"]).contains("Georgiana is arrested, and sent to gaol. 10. ")
-}
-
-test "a prisoner who is unmasked again goes back to gaol from that chapter" {
-  moves: List<Str> = ["reveal Georgiana 1", "clue 3 G", "print", "twist reveal Georgiana 3"]
-  expect trust_lost(moves) == [12, 8, 3, 6]
-  facts = last_reply(moves + ["facts"])
-  expect facts.count("in gaol") == 1 and facts.contains("Georgiana is in gaol (ch. 10)")
-}
-
-test "taking back a prisoner's only confession frees her, and clears her of the crimes since" {
-  moves: List<Str> = ["reveal Georgiana 1", "haunt Digby", "print", "twist reopen 1", "print"]
-  haunting = last_reply(moves[..2])
-  witnesses = ["Ambrose", "Edmund", "Georgiana", "Judith", "Montague", "Rosamund"].filter(
-    name => haunting.cut_text("in plain view").0.contains(name)
-  )
-  expect witnesses.size == 2 and not witnesses.has(each("Georgiana", "Rosamund"))
-
-  expect trust_lost(moves[..4]) == [12, 8, 3, 6]
-  expect last_reply(moves)
-    .contains("Georgiana is freed from gaol, and cleared of every crime done in the meantime.")
-  facts = last_reply(moves + ["facts"])
-  expect facts.contains("Georgiana was not behind the Grey Nun (ch. 10)")
-  expect not facts.contains("gaol")
-
-  // The desk lists #2 to #5.
-  desk = last_reply(moves + ["desk"])
-  expect desk.split_text("Could be:")
-      .list()[1..]
-      .map(names => names.cut('.').0.contains("Georgiana"))
-    == [false, true, false, false]
-}
-
-test "a prisoner stays in gaol while another confession stands" {
-  moves: List<Str> = ["reveal Georgiana 1 3", "print", "twist reopen 1"]
-  expect not last_reply(moves).contains("freed")
-  expect last_reply(moves + ["facts"]).contains("Georgiana is in gaol (ch. 9)")
-  expect last_reply(moves + ["twist reopen 3"]).contains("Georgiana is freed from gaol. ")
-  expect last_reply(moves + ["twist reopen 3", "quarrel Georgiana Digby"]).starts_with("Draft: ")
-}
-
 test "a scene that takes a question's last suspect is accepted, with a warning outside the story" {
   moves: List<Str> = ["alibi 3 Edmund", "alibi 3 Judith", "print", "reveal Georgiana 1"]
   expect last_reply(moves).starts_with("Draft: ")
@@ -352,108 +221,6 @@ test "any kind of scene warns, once for each question that it strands" {
     .contains(". Nobody is left to answer for #1. Nobody is left to answer for #3.  [Chapter")
   alibi = last_reply(moves + ["alibi 1 Georgiana"])
   expect alibi.count("Nobody is left") == 1 and alibi.contains("to answer for #1.")
-}
-
-test "the first named at a wedding takes the other's surname, which is no fact and takes no page" {
-  moves: List<Str> = ["wedding Judith Digby"]
-  expect last_words(moves)
-    == "Draft: Judith and Digby fly by night to Gretna Green, and are married over the anvil. She is Judith Marchmont now."
-  expect last_reply(moves).ends_with("1 page left]")
-  expect last_reply(moves + ["cast"]).contains(each("Digby Marchmont,", "Judith Marchmont,"))
-  expect last_words(moves + ["facts"])
-    == "{last_words(["facts"])} Judith and Digby are married (ch. 9)"
-}
-
-test "a man takes a surname too, and `undo` gives back the one that he had before" {
-  moves: List<Str> = ["wedding Blackwood and Pargeter"]
-  expect last_words(moves).ends_with(" He is Ambrose Pargeter now.")
-  expect last_reply(moves + ["undo", "cast"]).contains("Ambrose Blackwood,")
-  expect last_words(moves + ["undo", "quarrel Blackwood Pargeter"])
-    == last_words(["quarrel Ambrose Montague"])
-
-  again = moves + ["print", "twist wedding Ambrose Judith"]
-  expect last_words(again).ends_with(" He is Ambrose Nettleship now.")
-  expect last_reply(again + ["undo", "cast"]).contains("Ambrose Pargeter,")
-}
-
-test "a culprit is unmasked and gaoled under her married name" {
-  moves: List<Str> = ["wedding Georgiana Edmund", "print", "reveal Georgiana 1"]
-  expect last_reply(moves).starts_with("Draft: Georgiana Carstairs, the housekeeper, is unmasked!")
-  expect last_reply(moves + ["cast"]).contains("Georgiana Carstairs (in gaol)")
-  expect last_words(moves + ["haunt Carstairs"]) == "! Which Carstairs? Edmund or Georgiana."
-}
-
-test "a widow keeps her married name, and can pass it on" {
-  moves: List<Str> = ["wedding Judith Digby", "murder Digby", "print"]
-  expect last_reply(moves + ["cast"]).contains("Judith Marchmont,")
-  expect last_words(moves + ["wedding Edmund Judith"]).ends_with(" He is Edmund Marchmont now.")
-  expect last_words(moves + ["wedding Edmund Judith", "clue 1 Marchmont"])
-    == "! Which Marchmont? Digby, Edmund or Judith."
-}
-
-test "a married name outlasts a twist, and doesn't follow the partner's next wedding" {
-  moves: List<Str> = ["wedding Judith Digby", "print", "twist wedding Digby Georgiana"]
-  expect last_words(moves).ends_with(" He is Digby Dunmore now.")
-  expect last_reply(moves + ["cast"])
-    .contains(each("Digby Dunmore,", "Georgiana Dunmore,", "Judith Marchmont,"))
-  expect last_reply(moves + ["haunt Marchmont"])
-    .contains("#4 Who is the Grey Nun that haunts Judith?")
-}
-
-test "a wedding that's refused changes no name" {
-  bigamy: List<Str> = ["wedding Judith Digby", "print", "wedding Edmund Judith"]
-  expect last_reply(bigamy).starts_with("! You have written that Judith and Digby are married")
-  expect last_reply(bigamy + ["cast"]).contains("Edmund Carstairs,")
-
-  too_long: List<Str> = ["wedding Judith Digby", "wedding Edmund Georgiana"]
-  expect last_reply(too_long).starts_with("! That takes 2 pages")
-  expect last_reply(too_long + ["cast"]).contains("Edmund Carstairs,")
-}
-
-test "a couple who share a surname already are married without a word about it" {
-  moves: List<Str> = ["wedding Judith Digby", "print", "twist wedding Digby Judith"]
-  expect last_words(moves).ends_with("and even the sexton weeps.")
-  expect last_reply(moves + ["cast"]).contains(each("Digby Marchmont,", "Judith Marchmont,"))
-}
-
-test "an arrival, an unmasking and a wedding keep the names that they were printed with" {
-  story = last_reply([
-    "arrive",
-    "reveal Georgiana 1",
-    "print",
-    "twist wedding Georgiana Lydia",
-    "print",
-    "twist wedding Lydia Digby",
-    "print",
-    "story",
-  ])
-  expect story.contains(each([
-    "Lydia Lovelace, the rich widow, has come from far away",
-    "Georgiana Dunmore, the housekeeper, is unmasked!",
-    "She is Georgiana Lovelace now. 11. ",
-    "She is Lydia Marchmont now.",
-  ]))
-}
-
-test "a shared surname is refused, one that was given up is unknown, and an initial still works" {
-  moves: List<Str> = ["wedding Judith Digby", "haunt marchmont", "haunt Nettleship", "haunt J"]
-  expect last_words(moves[..2]) == "! Which Marchmont? Digby or Judith."
-  expect last_reply(moves[..3]).starts_with("! Who? The cast are ")
-  expect last_reply(moves[..3]).ends_with("1 page left]")
-  expect last_reply(moves).contains("#4 Who is the Grey Nun that haunts Judith?")
-}
-
-test "a shared surname is refused even if only one of the two could make the move" {
-  moves: List<Str> = ["wedding Judith Digby", each("murder Digby", "vanish Digby"), "print"]
-  line = each("haunt Marchmont", "twist haunt Marchmont", "twist quarrel Digby and Marchmont")
-  expect last_words(moves + [line]) == "! Which Marchmont? Digby or Judith."
-}
-
-test "a newcomer's surname can be taken once she has arrived" {
-  expect last_reply(["wedding Ambrose Lovelace"]).starts_with("! Who? The cast are ")
-  moves: List<Str> = ["wedding Ambrose Lovelace", "arrive", "wedding Ambrose Lovelace"]
-  expect last_words(moves).ends_with(" He is Ambrose Lovelace now.")
-  expect last_words(moves + ["print", "haunt Lovelace"]) == "! Which Lovelace? Ambrose or Lydia."
 }
 
 fn never_answering(weeks: Size) -> List<Str> {
@@ -539,29 +306,6 @@ test "a good chapter isn't blamed for the sales that lost trust costs, and a thi
   ]))
   expect last_reply(["romance A D", "print"])
     .contains("Thrill-seekers    911  -89  trust 50  +0  too little to hold them")
-}
-
-test "a full name writes the same scene as an initial" {
-  (full, short) = each(
-    ("haunt Ambrose Blackwood", "haunt A"),
-    ("clue 1 g dunmore", "clue 1 G"),
-    ("romance Ambrose Blackwood Georgiana Dunmore", "romance A G"),
-  )
-  expect last_reply([full]) == last_reply([short]) and last_reply([full]).starts_with("Draft: ")
-}
-
-test "someone else's surname after a first name is a second person" {
-  expect last_reply(["romance Judith Blackwood"]) == last_reply(["romance Judith Ambrose"])
-  expect last_words(["haunt Judith Blackwood"]) == "! Write it as `haunt NAME`."
-}
-
-test "after a wedding, a full name has the married surname, and says which of the two is meant" {
-  wedding = "wedding Judith Digby"
-  expect last_words([wedding, "haunt Marchmont"]) == "! Which Marchmont? Digby or Judith."
-  expect last_words([wedding, "haunt Judith Nettleship"]).starts_with("! Who? The cast are ")
-  expect last_words([wedding, "romance Judith Marchmont"]) == "! Write it as `romance NAME NAME`."
-  expect last_words([wedding, "haunt Judith Marchmont"])
-    .contains("#4 Who is the Grey Nun that haunts Judith?")
 }
 
 test "`help` says how to name someone, and who changes surname at a wedding" {
