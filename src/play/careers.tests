@@ -80,3 +80,12 @@ test "a famous writer who answered everything isn't told of loose ends" {
   expect issue.contains("13 opened, 13 answered, 12 of them fairly")
   expect issue.contains("You are famous") and not issue.contains("loose ends")
 }
+
+test "a writer who is evicted in the week of the last chapter has still finished the serial" {
+  week: List<Str> = ["haunt Ambrose", "romance Ambrose Clara", "quarrel Ambrose Clara", "print"]
+  ending = last_reply(List.filled(9, week).join([]), seed: 12)
+  expect ending.contains("You owe 50s. Your trunk is on the pavement.")
+  expect ending.contains(
+    "The Curse of Mourne Hall concludes with chapter 17. The fishmongers speak well of the paper that it was printed on."
+  )
+}

@@ -1,4 +1,4 @@
-// Arrests, escapes and releases.
+// Unmaskings, and the arrests, escapes and releases that follow them.
 import ./helpers { last_reply, trust_lost }
 
 test "a revelation sends its culprit to gaol, where only clues and alibis concern her" {
@@ -61,4 +61,11 @@ test "a prisoner stays in gaol while another confession stands" {
   expect last_reply(moves + ["facts"]).contains("Georgiana is in gaol (ch. 9)")
   expect last_reply(moves + ["twist reopen 3"]).contains("Georgiana is freed from gaol. ")
   expect last_reply(moves + ["twist reopen 3", "quarrel Georgiana Digby"]).starts_with("Draft: ")
+}
+
+test "only a motive's last full stop becomes a comma" {
+  moves: List<Str> = ["reveal G 1", "undo", "reveal E 1"]
+  expect last_reply(moves[..1]).contains(`"You have forgotten my mother. I have not," she cries.`)
+  expect last_reply(moves)
+    .contains(`No proof is offered. "Twenty years, and not one word of thanks!" he cries.`)
 }

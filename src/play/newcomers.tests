@@ -70,3 +70,14 @@ test "one twist unmasks a newcomer for several earlier crimes, at one price" {
   facts = last_reply(moves + ["print", "facts"])
   expect facts.contains("{name} is in gaol (ch. 10)") and not facts.contains("far away")
 }
+
+test "taking back a newcomer's confession doesn't put her far away again" {
+  moves: List<Str> = ["arrive", "twist reveal Lydia 1", "print", "twist reopen 1"]
+  expect last_reply(moves).contains("Lydia is freed from gaol. #4 ")
+  expect not last_reply(moves + ["facts"]).contains("far away")
+
+  desk = last_reply(moves + ["desk"])
+  entries = desk.cut_text("Draft:").0.split('#').list()[1..]
+  expect entries.map(entry => entry.cut(' ').0) == ["2", "3", "4"]
+  expect entries.map(entry => entry.cut('.').0.contains("Lydia")) == [true, true, false]
+}

@@ -1,6 +1,6 @@
 // The facts, and the twists that it takes to contradict them.
 import ../session { Session }
-import ./helpers { last_reply, reply }
+import ./helpers { last_reply, last_words, reply, trust_after }
 
 test "`facts` words each kind of fact, and includes the draft's" {
   facts = last_reply([
@@ -46,4 +46,13 @@ test "a printed clue still counts once its case has been reopened" {
   expect issue.contains("The proof: a cuff stained with silver nitrate (ch. 9).")
   expect issue.contains("trust 42  +2 ")
   expect last_reply(moves).contains("Could be: Digby*, Edmund.")
+}
+
+test "unmasking a victim for her own disappearance overturns two facts, and gaols her" {
+  move = "twist reveal Rosamund 3"
+  expect last_words([move])
+    == `Draft: A TWIST! Rosamund's innocence of the footprints in the snow was a sham. Rosamund crept home at once, and has been living in the attic. Rosamund Ravenscroft, the nurse, is unmasked! She staged the whole affair of the footprints in the snow. No proof is offered. "Have you any idea what I owe?" she cries. Rosamund is arrested, and sent to gaol.`
+  expect last_reply([move, "cast"]).contains("Rosamund Ravenscroft (in gaol)")
+  expect trust_after([move, "print"]) == [21, 29, 39, 33]
+  expect last_reply([move, "print"]).contains("Circulation 3,146 ")
 }

@@ -44,3 +44,9 @@ test "after a wedding, a full name has the married surname, and says which of th
   expect last_words([wedding, "haunt Judith Marchmont"])
     .contains("#4 Who is the Grey Nun that haunts Judith?")
 }
+
+test "a comma inside a full name counts as a space, but `and` makes two names" {
+  expect last_reply(["haunt Ambrose, Blackwood"]) == last_reply(["haunt A"])
+  expect last_words(["quarrel Ambrose, Blackwood"]) == "! Write it as `quarrel NAME NAME`."
+  expect last_words(["quarrel Ambrose and Blackwood"]) == "! That takes two different people."
+}

@@ -29,3 +29,12 @@ test "any kind of scene warns, once for each question that it strands" {
   alibi = last_reply(moves + ["alibi 1 Georgiana"])
   expect alibi.count("Nobody is left") == 1 and alibi.contains("to answer for #1.")
 }
+
+test "the warning comes again if a question regains a suspect and loses her" {
+  warning = "Nobody is left to answer for #3."
+  moves: List<Str> = ["alibi 3 E", "alibi 3 J", "murder G", "print", "twist quarrel G D"]
+  expect last_reply(moves[..3]).contains(warning)
+  expect last_reply(moves).starts_with("Draft: ")
+    and not last_reply(moves).contains("Nobody is left")
+  expect last_reply(moves + ["murder G"]).contains(warning)
+}

@@ -81,3 +81,12 @@ test "an arrival, an unmasking and a wedding keep the names that they were print
     "She is Lydia Marchmont now.",
   ]))
 }
+
+test "a twist that revives a murdered husband doesn't revive his marriage" {
+  moves: List<Str> = ["wedding J D", "murder D", "print", "twist quarrel D A", "wedding J E"]
+  expect last_reply(moves[..4] + ["cast"]).contains("Digby Marchmont, the astronomer")
+  expect last_words(moves).ends_with(" She is Judith Carstairs now.")
+
+  facts = last_reply(moves + ["facts"])
+  expect facts.count("married") == 1 and facts.contains("Judith and Edmund are married (ch. 10)")
+}
