@@ -1,7 +1,7 @@
 // Types random commands, and compares the game with a plain model of what has been established.
 import random
 import ./session { Session }
-import ./sheet { as_printed, single_spaced, unwrapped }
+import ./sheet { Sheet, as_printed, single_spaced, unwrapped }
 
 // Crimes go by the number of the first question about them, and facts are words such as "dead (3)".
 data Model {
@@ -178,92 +178,125 @@ fn backstory_model(session: Session) -> Model {
   model
 }
 
-fn try_random_move(edit session: Session, edit model: Model, edit rng: random.Rng) {
-  step = random_step(edit rng, model)
-  try_move(edit session, edit model, step, is_twist: rng.below(2) == 0)
+// A game that's checked against its model at every move.
+type Career {
+  session: Session,
+  model: Model,
+  rng: random.Rng,
+  story: Text = "",  // As it was when it was last read.
 }
 
-fn try_move(edit session: Session, edit model: Model, step: Step, is_twist: Bool) {
-  operands = step.people.map(person => session.game.serial.cast.characters[person].name)
+// Starts a career, and calls `play_week`, which has to print a chapter, until the run is over.
+fn each_week(seed: u64, play_week: fn(edit Career)) {
+  session = Session(seed)
+  var career = Career { model: backstory_model(session), session, rng: random.new(seed) }
+  while not career.is_over() {
+    career.expect_printed_chapters_stay()
+    play_week(edit career)
+  }
+}
+
+fn Career.is_over(self) -> Bool { @session.ending() is not none }
+
+fn Career.respond(edit self, line: Str) -> Sheet { @session.respond(line) }
+
+fn Career.print(edit self) -> Sheet {
+  @expect_printed_chapters_stay()  // A draft mustn't change them either.
+  @respond("print")
+}
+
+fn Career.expect_printed_chapters_stay(edit self) {
+  story = copy as_printed(@respond("story")).cut_text("\n\n[Chapter").0
+  expect story.starts_with(@story)
+  @story = story
+}
+
+fn Career.fill_draft(edit self) {
+  while @session.game.pages_left() > 0 { @try_random_move() }
+}
+
+fn Career.try_random_move(edit self) {
+  step = random_step(edit @rng, @model)
+  is_twist = @rng.below(2) == 0
+  @try_move(step, is_twist)
+}
+
+fn Career.try_with_twist_if_needed(edit self, step: Step) {
+  @try_move(step, is_twist: not @model.contradicted(step).is_empty())
+}
+
+fn Career.try_move(edit self, step: Step, is_twist: Bool) {
+  operands = step.people.map(person => @session.game.serial.cast.characters[person].name)
     + step.numbers.map(number => "{number}")
   pages = if step.verb == "reveal" or step.verb == "wedding" { 2 } else { 1 }
-  is_allowed = pages <= session.game.pages_left()
-    and model.makes_sense(step)
-    and is_twist != model.contradicted(step).is_empty()
-  reply = session.respond("{if is_twist { "twist" } else { "" }} {step.verb} {operands.join(" ")}")
+  is_allowed = pages <= @session.game.pages_left()
+    and @model.makes_sense(step)
+    and is_twist != @model.contradicted(step).is_empty()
+  reply = @respond("{if is_twist { "twist" } else { "" }} {step.verb} {operands.join(" ")}")
   expect reply.lines[0].starts_with(if is_allowed { "  Draft: " } else { "  ! " })
   if not is_allowed { return }
 
   // The game chooses the witnesses, so the model has to be told who they are.
-  witnesses: List<Int> = if session.game.draft().last()?.move is some(:open(_, _, chosen)) {
+  witnesses: List<Int> = if @session.game.draft().last()?.move is some(:open(_, _, chosen)) {
     chosen.map(person => Int(person))
   } else {
     []
   }
 
-  answerable = model.open.filter(number => not model.suspects(number).is_empty())
-  model.apply(step, witnesses)
+  answerable = @model.open.filter(number => not @model.suspects(number).is_empty())
+  @model.apply(step, witnesses)
   stranded =
-    answerable.filter(number => model.open.has(number) and model.suspects(number).is_empty())
+    answerable.filter(number => @model.open.has(number) and @model.suspects(number).is_empty())
   expect reply.lines.filter(line => line.contains("Nobody is left"))
     == stranded.map(number => "  Nobody is left to answer for #{number}.")
 
-  canon = session.game.manuscript()
-  expect canon.facts.size == model.facts.size
+  canon = @session.game.manuscript()
+  expect canon.facts.size == @model.facts.size
   for question in canon.unanswered() {
     expect canon.suspects(question.crime).map(person => Int(person))
-      == model.suspects(question.number)
+      == @model.suspects(question.number)
   }
-}
-
-// Returns the story so far, without the prompt that follows it.
-fn story(edit session: Session) -> Text {
-  as_printed(session.respond("story")).cut_text("\n\n[Chapter").0
 }
 
 test "moves are refused, the story grows and the ending reads as the model says" (seed: u64) {
-  var session = Session(seed), rng = random.new(seed)
-  var model = backstory_model(session)
-  loop {
-    story_before = story(edit session)
-    var discarded = copy model
-    for _ in 0..5 { try_random_move(edit session, edit discarded, edit rng) }
-    for _ in 0..4 { _ = session.respond("undo") }
-    while session.game.pages_left() > 0 { try_random_move(edit session, edit model, edit rng) }
-    lines = session.respond("print").lines
+  each_week(seed, (edit career) => {
+    before_draft = copy career.model
+    for _ in 0..5 { career.try_random_move() }
+    for _ in 0..4 { _ = career.respond("undo") }
+    career.model = before_draft
+
+    career.fill_draft()
+    lines = career.print().lines
     expect lines.all(line => line.size <= 80 and not line.contains("<"))
 
-    if lines.find_where(line => line.contains("Never answered")) is some(at) {
+    heading = lines.find_where(line => line.contains("Never answered"))
+    expect (heading is not none) == career.is_over()
+    if heading is some(at) {
       expect lines[at..].filter_map(line => (try line.strip_prefix("  #")).cut(' ').0.to_int())
-        == model.open
-      return
+        == career.model.open
     }
-
-    expect story(edit session).starts_with(story_before)
-  }
+  })
 }
 
 test "the issue and the story give every scene of a chapter, in the words of its draft" (
   seed: u64,
 ) {
-  var session = Session(seed), rng = random.new(seed)
-  var model = backstory_model(session)
-  while session.ending() is none {
-    while session.game.pages_left() > 0 { try_random_move(edit session, edit model, edit rng) }
-    chapter = session.game.published.chapter
-    desk = single_spaced(session.respond("desk"))
+  each_week(seed, (edit career) => {
+    career.fill_draft()
+    chapter = career.session.game.published.chapter
+    desk = single_spaced(career.respond("desk"))
     draft = desk.cut_text(" [Chapter").0.split_text(" Draft: ").list()[1..].join(" ")
 
-    expect single_spaced(session.respond("print")).contains("= {draft} -- Letters")
-    if session.ending() is none {
-      expect single_spaced(session.respond("story")).contains(" {chapter}. {draft} [Chapter")
+    expect single_spaced(career.print()).contains("= {draft} -- Letters")
+    if not career.is_over() {
+      expect single_spaced(career.respond("story")).contains(" {chapter}. {draft} [Chapter")
     }
-  }
+  })
 }
 
 // Returns what `facts` both says and denies, going only by the printed words.
-fn printed_contradictions(edit session: Session) -> List<Text> {
-  statements = session.respond("facts").lines.map(line => "{line.cut_text(" (ch.").0}")
+fn Career.printed_contradictions(edit self) -> List<Text> {
+  statements = @respond("facts").lines.map(line => "{line.cut_text(" (ch.").0}")
   statements.filter(statement => {
     statement.contains(" was behind ")
       and statements.has(statement.replace(" was behind ", " was not behind "))
@@ -271,96 +304,83 @@ fn printed_contradictions(edit session: Session) -> List<Text> {
 }
 
 test "when cases repeat, the printed facts agree and the printed chapters stay" (seed: u64) {
-  var session = Session(seed), rng = random.new(seed)
-  var model = backstory_model(session), story_before = ""
-  verb = mysteries[rng.below(mysteries.size)]
-  while session.ending() is none {
-    while session.game.pages_left() > 0 {
-      // Random moves seldom open five mysteries of a kind, so two chapters do nothing else.
-      if session.game.published.chapter <= 10 {
-        step = Step { verb, people: [rng.below(7)], numbers: [] }
-        try_move(edit session, edit model, step, is_twist: not model.contradicted(step).is_empty())
-      } else {
-        try_random_move(edit session, edit model, edit rng)
-      }
+  verb = mysteries[Int(seed % 5)]
+  each_week(seed, (edit career) => {
+    // Random moves seldom open five mysteries of a kind, so two chapters do nothing else.
+    while career.session.game.published.chapter <= 10 and career.session.game.pages_left() > 0 {
+      victim = career.rng.below(7)
+      career.try_with_twist_if_needed(Step { verb, people: [victim], numbers: [] })
     }
 
-    expect printed_contradictions(edit session) == []
-    story_now = story(edit session)
-    expect story_now.starts_with(story_before)
-    story_before = story_now
-    _ = session.respond("print")
-  }
+    career.fill_draft()
+    expect career.printed_contradictions() == []
+    _ = career.print()
+  })
 }
 
 // Most of these careers end in eviction, so test/run.sh plays one to its last chapter.
 test "the run changes only as the printed memos say" (seed: u64) {
-  var session = Session(seed), rng = random.new(seed)
-  var model = backstory_model(session), chapter = 9, last_chapter = 20
-  while session.ending() is none {
-    while session.game.pages_left() > 0 { try_random_move(edit session, edit model, edit rng) }
+  var chapter = 9, last_chapter = 20
+  each_week(seed, (edit career) => {
+    career.fill_draft()
     place = if chapter == last_chapter { ", THE LAST" } else { " of {last_chapter}" }
-    expect session.respond("").lines.has("[Chapter {chapter}{place}: full, so `print` or `undo`]")
+    expect career.respond("").lines.has("[Chapter {chapter}{place}: full, so `print` or `undo`]")
 
-    issue = unwrapped(session.respond("print"))
+    issue = unwrapped(career.print())
     expect issue.contains("concludes with chapter {chapter}.") == (chapter == last_chapter)
     if issue.cut_text("You now end at chapter ").1 is some(rest) {
       last_chapter = rest.cut(',').0.to_int() else panic("the memo names no chapter")
     }
 
     chapter += 1
-  }
+  })
 }
 
 test "an issue says what the open questions cost, just when the model has more than four" (
   seed: u64,
 ) {
-  var session = Session(seed), rng = random.new(seed)
-  var model = backstory_model(session)
-  while session.ending() is none {
-    while session.game.pages_left() > 0 { try_random_move(edit session, edit model, edit rng) }
-    lines = session.respond("print").lines
+  each_week(seed, (edit career) => {
+    career.fill_draft()
+    lines = career.print().lines
     last_row = lines.find_where(line => line.starts_with("  Gossips ")) else panic("no such row")
-    open = model.open.size
+    open = career.model.open.size
     expect lines[last_row + 1]
       == if open > 4 {
         "  {open} questions are open, which costs every circle {3 * (open - 4)} trust."
       } else {
         ""
       }
-  }
+  })
 }
 
 test "nobody is shown anywhere before they arrive" (seed: u64) {
-  var session = Session(seed), rng = random.new(seed)
-  var model = backstory_model(session), shown = single_spaced(session.welcome())
-  while session.ending() is none {
-    while session.game.pages_left() > 0 { try_random_move(edit session, edit model, edit rng) }
-    for line in ["cast", "facts", "haunt zebedee", "print"] {
-      shown += unwrapped(session.respond(line))
-    }
+  var shown = unwrapped(Session(seed).welcome())
+  each_week(seed, (edit career) => {
+    career.fill_draft()
+    for line in ["cast", "facts", "haunt zebedee"] { shown += unwrapped(career.respond(line)) }
+    shown += unwrapped(career.print())
 
-    for stranger in session.game.serial.cast.characters[model.questions_before.size..] {
+    for stranger in career.session.game.serial.cast.characters[career.model.questions_before.size..] {
       expect not shown.contains(stranger.name) and not shown.contains(stranger.birth_surname)
     }
-  }
+  })
 }
 
-fn expect_surnames(edit session: Session, model: Model) {
-  characters = copy session.game.serial.cast.characters
-  people = List.filled_by(model.questions_before.size, at => Int(at))
-  cast = single_spaced(session.respond("cast"))
+fn Career.expect_surnames(edit self) {
+  characters = copy @session.game.serial.cast.characters
+  people = List.filled_by(@model.questions_before.size, at => Int(at))
+  cast = single_spaced(@respond("cast"))
   for person in people {
-    expect cast.contains("{characters[person].name} {model.surnames[person]}")
+    expect cast.contains("{characters[person].name} {@model.surnames[person]}")
   }
 
   for surname in characters.map(character => character.birth_surname) {
     names = people
-      .filter(person => model.surnames[person] == surname)
+      .filter(person => @model.surnames[person] == surname)
       .map(person => characters[person].name)
 
     // Nobody can quarrel with themselves, so this shows who was meant and writes nothing.
-    reply = single_spaced(session.respond("quarrel {surname} {names.join(" ")}"))
+    reply = single_spaced(@respond("quarrel {surname} {names.join(" ")}"))
     expect reply.starts_with(match names.size {
       0 => "! Who? "
       1 => "! That takes two different people."
@@ -372,25 +392,23 @@ fn expect_surnames(edit session: Session, model: Model) {
 test "through many weddings, surnames are as the model says and the printed chapters stay" (
   seed: u64,
 ) {
-  var session = Session(seed), rng = random.new(seed)
-  var model = backstory_model(session), story_before = ""
-  while session.ending() is none {
+  each_week(seed, (edit career) => {
     // Each chapter starts with a wedding that's undone, and then one that's kept.
     for is_kept in [false, true] {
-      people = rng.sample(List.filled_by(model.questions_before.size, at => Int(at)), 2)
-      step = Step { verb: "wedding", people, numbers: [] }
-      var wedded = copy model
-      try_move(edit session, edit wedded, step, is_twist: not model.contradicted(step).is_empty())
-      if is_kept { model = wedded } else { _ = session.respond("undo") }
-      expect_surnames(edit session, model)
+      unwed = copy career.model
+      people = career.rng.sample(List.filled_by(unwed.questions_before.size, at => Int(at)), 2)
+      career.try_with_twist_if_needed(Step { verb: "wedding", people, numbers: [] })
+      if not is_kept {
+        _ = career.respond("undo")
+        career.model = unwed
+      }
+
+      career.expect_surnames()
     }
 
-    while session.game.pages_left() > 0 { try_random_move(edit session, edit model, edit rng) }
-    story_now = story(edit session)
-    expect story_now.starts_with(story_before)
-    story_before = story_now
-    _ = session.respond("print")
-  }
+    career.fill_draft()
+    _ = career.print()
+  })
 }
 
 test "any line gets a reply" (line: Text) {
