@@ -1,163 +1,31 @@
 // Types random commands, and compares the game with a plain model of what has been established.
 import random
+import ./playthrough_model { Model, Person, Step, Verb, full_cast_size }
 import ./session { Session }
 import ./sheet { Sheet, as_printed, single_spaced, unwrapped }
 
-// Crimes go by the number of the first question about them, and facts are words such as "dead (3)".
-data Model {
-  crimes: List<Int> = [],  // One for each question.
-  open: List<Int> = [],
-  facts: List<Text> = [],
-  // How many there were when each person came.
-  questions_before: List<Int> = [0, 0, 0, 0, 0, 0, 0],
-  surnames: List<Text>,
-}
-
-data Step { verb: Text, people: List<Int>, numbers: List<Int> }
-
-const mysteries: List<Text> = ["murder", "vanish", "theft", "blackmail", "haunt"]
-
-fn Model.ask(edit self, crime: Int) {
-  @crimes.push(crime)
-  @open.push(@crimes.size)
-}
-
-// Returns the facts that would clear someone of a question's crime, if they stood.
-fn Model.alibis(self, person: Int, number: Int) -> List<Text> {
-  crime = @crimes[number - 1]
-  var alibis: List<Text> = ["innocent ({person}) #{crime}."]
-  if crime <= @questions_before[person] { alibis.push("far away ({person})") }
-  alibis
-}
-
-fn Model.contradicted(self, step: Step) -> List<Text> {
-  var starts = List<Text>()
-  for person in step.people {
-    if step.verb != "clue" and step.verb != "alibi" {
-      starts += ["dead ({person})", "missing ({person})", "in gaol ({person})"]
-    }
-
-    if step.verb == "reveal" {
-      starts += step.numbers.flat_map(number => @alibis(person, number))
-    }
-  }
-
-  if step.verb == "reopen" { starts.push("guilty #{@crimes[step.numbers[0] - 1]}.") }
-  @facts.filter(fact => {
-    starts.any(start => fact.starts_with(start))
-      or (step.verb == "wedding" and step.people.any(person => is_marriage_of(fact, person)))
-  })
-}
-
-fn is_marriage_of(fact: Str, person: Int) -> Bool {
-  fact.starts_with("married") and fact.contains("({person})")
-}
-
-fn Model.apply(edit self, step: Step, witnesses: [Int]) {
-  overturned = @contradicted(step)
-  @facts.retain(fact => not overturned.has(fact))
-  if mysteries.has(step.verb) {
-    victim = step.people[0]
-    crime = @crimes.size + 1
-    @ask(crime)
-    @facts += (witnesses + [victim]).map(person => "innocent ({person}) #{crime}.")
-    if step.verb == "vanish" { @facts.push("missing ({victim}) #{crime}.") }
-    if step.verb == "murder" {
-      @facts.retain(fact => not is_marriage_of(fact, victim))
-      @facts.push("dead ({victim})")
-    }
-  }
-
-  if step.verb == "wedding" {
-    @facts.push("married ({step.people[0]}) ({step.people[1]})")
-    @surnames[step.people[0]] = @surnames[step.people[1]]
-  }
-
-  if step.verb == "reveal" {
-    @facts.push("in gaol ({step.people[0]}) after #{@crimes.size}.")
-  }
-
-  if step.verb == "arrive" {
-    @facts.push("far away ({@questions_before.size})")
-    @questions_before.push(@crimes.size)
-  }
-
-  for number in step.numbers {
-    crime = @crimes[number - 1]
-    if step.verb == "alibi" { @facts.push("innocent ({step.people[0]}) #{crime}.") }
-    if step.verb == "reopen" {
-      accused = overturned[0].trim_prefix("guilty #{crime}. ")
-      @facts.push("innocent {accused} #{crime}.")
-      @free_if_unaccused(accused)
-      @ask(crime)
-    }
-
-    if step.verb == "reveal" {
-      @open.retain(other => other != number)
-      for person in 0..@questions_before.size {
-        if not @facts.has("missing ({person}) #{crime}.") { continue }
-        for later in @crimes.filter(other => other > crime) {
-          @facts.push_unique("innocent ({person}) #{later}.")
-        }
-      }
-
-      @facts.retain(fact => not (fact.starts_with("missing") and fact.ends_with("#{crime}.")))
-      @facts.push("guilty #{crime}. ({step.people[0]})")
-    }
-  }
-}
-
-fn Model.free_if_unaccused(edit self, person: Str) {
-  if @facts.any(fact => fact.starts_with("guilty") and fact.ends_with(person)) { return }
-  for number in 1..=@crimes.size {
-    at = @facts.find("in gaol {person} after #{number}.") else continue
-    _ = @facts.remove(at)
-    for later in @crimes.filter(crime => crime > number) {
-      @facts.push_unique("innocent {person} #{later}.")
-    }
-  }
-}
-
-// Returns those who could confess to an open question without a twist.
-fn Model.suspects(self, number: Int) -> List<Int> {
-  List
-    .filled_by(@questions_before.size, at => Int(at))
-    .filter(
-      person => @contradicted(Step { verb: "reveal", people: [person], numbers: [number] })
-        .is_empty()
-    )
-}
-
-fn Model.makes_sense(self, step: Step) -> Bool {
-  if step.verb == "reopen" { return not @contradicted(step).is_empty() }
-  if step.verb == "arrive" { return @questions_before.size < 16 }
-  if step.people.any(person => person >= @questions_before.size) { return false }
-  step.numbers.all(number => {
-    @open.has(number)
-      and not (step.verb == "alibi"
-        and @alibis(step.people[0], number).any(fact => @facts.has(fact)))
-  })
-}
+const mysteries: List<Verb> = [:murder, :vanish, :theft, :blackmail, :haunt]
 
 fn random_step(edit rng: random.Rng, model: Model) -> Step {
-  shapes: List<(Text, Size, Size)> = [
+  // Each is a verb, and how many people and questions it names.
+  shapes: List<(Verb, Size, Size)> = [
     (mysteries[rng.below(5)], 1, 0),
-    ("clue", 1, 1),
-    ("alibi", 1, 1),
-    ("reveal", 1, 1),
-    ("reveal", 1, 2),
-    ("reopen", 0, 1),
-    ("romance", 2, 0),
-    ("quarrel", 2, 0),
-    ("wedding", 2, 0),
-    ("arrive", 0, 0),
+    (:clue, 1, 1),
+    (:alibi, 1, 1),
+    (:reveal, 1, 1),
+    (:reveal, 1, 2),
+    (:reopen, 0, 1),
+    (:romance, 2, 0),
+    (:quarrel, 2, 0),
+    (:wedding, 2, 0),
+    (:arrive, 0, 0),
   ]
-  (verb, people, numbers) = shapes[rng.below(shapes.size)]
-  with_next_newcomer = min(model.questions_before.size + 1, 16)
+  (verb, people, questions) = shapes[rng.below(shapes.size)]
+  with_next_newcomer = min(model.headcount + 1, full_cast_size)
   Step {
     verb,
     people: rng.sample(List.filled_by(with_next_newcomer, at => Int(at)), people),
-    numbers: rng.sample(List.filled_by(model.crimes.size, at => at + 1), numbers),
+    questions: rng.sample(List.filled_by(model.crimes.size, at => at + 1), questions),
   }
 }
 
@@ -169,7 +37,7 @@ fn backstory_model(session: Session) -> Model {
   for scene in session.game.published.scenes {
     if scene.move is :open(mystery, victim, witnesses) {
       model.apply(
-        Step { verb: mysteries[Int(mystery)], people: [victim], numbers: [] },
+        Step { verb: mysteries[Int(mystery)], people: [victim] },
         witnesses.map(person => Int(person)),
       )
     }
@@ -222,22 +90,21 @@ fn Career.try_random_move(edit self) {
 }
 
 fn Career.try_with_twist_if_needed(edit self, step: Step) {
-  @try_move(step, is_twist: not @model.contradicted(step).is_empty())
+  @try_move(step, is_twist: @model.needs_twist(step))
 }
 
 fn Career.try_move(edit self, step: Step, is_twist: Bool) {
   operands = step.people.map(person => @session.game.serial.cast.characters[person].name)
-    + step.numbers.map(number => "{number}")
-  pages = if step.verb == "reveal" or step.verb == "wedding" { 2 } else { 1 }
-  is_allowed = pages <= @session.game.pages_left()
+    + step.questions.map(number => "{number}")
+  is_allowed = step.verb.pages <= @session.game.pages_left()
     and @model.makes_sense(step)
-    and is_twist != @model.contradicted(step).is_empty()
-  reply = @respond("{if is_twist { "twist" } else { "" }} {step.verb} {operands.join(" ")}")
+    and is_twist == @model.needs_twist(step)
+  reply = @respond("{if is_twist { "twist" } else { "" }} {step.verb.name} {operands.join(" ")}")
   expect reply.lines[0].starts_with(if is_allowed { "  Draft: " } else { "  ! " })
   if not is_allowed { return }
 
   // The game chooses the witnesses, so the model has to be told who they are.
-  witnesses: List<Int> = if @session.game.draft().last()?.move is some(:open(_, _, chosen)) {
+  witnesses: List<Person> = if @session.game.draft().last()?.move is some(:open(_, _, chosen)) {
     chosen.map(person => Int(person))
   } else {
     []
@@ -309,7 +176,7 @@ test "when cases repeat, the printed facts agree and the printed chapters stay" 
     // Random moves seldom open five mysteries of a kind, so two chapters do nothing else.
     while career.session.game.published.chapter <= 10 and career.session.game.pages_left() > 0 {
       victim = career.rng.below(7)
-      career.try_with_twist_if_needed(Step { verb, people: [victim], numbers: [] })
+      career.try_with_twist_if_needed(Step { verb, people: [victim] })
     }
 
     career.fill_draft()
@@ -360,7 +227,7 @@ test "nobody is shown anywhere before they arrive" (seed: u64) {
     for line in ["cast", "facts", "haunt zebedee"] { shown += unwrapped(career.respond(line)) }
     shown += unwrapped(career.print())
 
-    for stranger in career.session.game.serial.cast.characters[career.model.questions_before.size..] {
+    for stranger in career.session.game.serial.cast.characters[career.model.headcount..] {
       expect not shown.contains(stranger.name) and not shown.contains(stranger.birth_surname)
     }
   })
@@ -368,7 +235,7 @@ test "nobody is shown anywhere before they arrive" (seed: u64) {
 
 fn Career.expect_surnames(edit self) {
   characters = copy @session.game.serial.cast.characters
-  people = List.filled_by(@model.questions_before.size, at => Int(at))
+  people = @model.people()
   cast = single_spaced(@respond("cast"))
   for person in people {
     expect cast.contains("{characters[person].name} {@model.surnames[person]}")
@@ -396,8 +263,8 @@ test "through many weddings, surnames are as the model says and the printed chap
     // Each chapter starts with a wedding that's undone, and then one that's kept.
     for is_kept in [false, true] {
       unwed = copy career.model
-      people = career.rng.sample(List.filled_by(unwed.questions_before.size, at => Int(at)), 2)
-      career.try_with_twist_if_needed(Step { verb: "wedding", people, numbers: [] })
+      people = career.rng.sample(unwed.people(), 2)
+      career.try_with_twist_if_needed(Step { verb: :wedding, people })
       if not is_kept {
         _ = career.respond("undo")
         career.model = unwed
