@@ -4,9 +4,12 @@ import ./cast { Person, full_cast_size, newcomer_count }
 import ./commands { Action, Verb }
 import ./game { Game, pages_per_chapter }
 import ./plot { Mystery, Question }
-import ./prose { listed }
+import ./prose { listed, spelled }
 import ./purse
-import ./readers { Circle, Stance, credit, is_favourite, max_credit, question_cost }
+import ./readers {
+  Circle, Stance, charge_limit, credit, is_favourite, max_credit, muddle_limit,
+  trust_per_extra_question,
+}
 import ./sheet { Sheet }
 
 pub fn show_desk(edit sheet: Sheet, game: Game) {
@@ -126,8 +129,8 @@ table favourite_scenes(circle: Circle) -> Str {
 }
 
 const advice: List<Text> = [
-  "Open questions sell copies, until readers forget them or lose patience. More than four at once are a muddle.",
-  "Each chapter, even the last, costs every circle {question_cost} trust for each question beyond four that it leaves open, forgotten or not.",
+  "Open questions sell copies, until readers forget them or lose patience. More than {spelled(muddle_limit)} at once are a muddle.",
+  "Each chapter, even the last, costs every circle {trust_per_extra_question} trust for each question beyond {spelled(charge_limit)} that it leaves open, forgotten or not.",
   "A clue jogs their memory. An alibi for someone you've pointed at renews their patience.",
   "An answer earns credit for up to {max_credit} clues against its culprit from earlier chapters. The desk marks those with *, and clues in the draft with +.",
   "Readers cheer when one revelation fairly answers several questions.",

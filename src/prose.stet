@@ -318,3 +318,10 @@ pub fn listed(items: [Text], conjunction: Str = "and") -> Text {
   if items.size < 2 { return items.join("") }
   "{items[..items.size - 1].join(", ")} {conjunction} {items[items.size - 1]}"
 }
+
+const small_numbers: List<Text> = [
+  "zero", "one", "two", "three", "four", "five", "six", "seven", "eight", "nine",
+]
+
+// Writes a number as a sentence would, which is as a word if it's below ten.
+pub fn spelled(number: Size) -> Text { small_numbers.get(number) else "{number}" }

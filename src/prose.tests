@@ -4,6 +4,7 @@ import ./plot { Move, Mystery }
 import ./story_helpers { ada, alphabet_serial, barnaby, clara, open }
 
 expect listed([]) == "" and listed(["a"]) == "a" and listed(["a", "b", "c"]) == "a, b and c"
+expect spelled(4) == "four" and spelled(9) == "nine" and spelled(10) == "10"
 
 test "a revelation cites the clues of earlier chapters, and no others" {
   var canon = Canon()

@@ -7,8 +7,11 @@ pub const max_credit = 3    // The most clues that count toward one answer.
 const threads_followed = 3  // The most questions that keep one reader in suspense.
 const neutral_trust = 50
 
-const free_questions = 4     // The most that a chapter can leave open at no cost.
-pub const question_cost = 3  // The trust that each one beyond those costs every week.
+// Two separate rules limit open questions. A circle is muddled by a new one that leaves it with too
+// many in mind. And every circle is charged for too many, whether it remembers them or not.
+pub const muddle_limit = 4
+pub const charge_limit = 4
+pub const trust_per_extra_question = 3
 
 // `memory` is how many chapters a question can go unmentioned, and `patience` how many it can drag
 // on. `payoff` is their pleasure in each clue that's borne out, and `twist_cost` the trust that
@@ -138,7 +141,7 @@ fn Circle.is_one_too_many(self, canon: Canon, new: Question) -> Bool {
     question => question.number < new.number
       and @stance(canon, question, new.opened_in) is not :forgotten
   )
-  in_mind > threads_followed
+  in_mind + 1 > muddle_limit
 }
 
 fn forgot(question: Question) -> Feeling {
@@ -279,7 +282,7 @@ fn Circle.suspense(self, canon: Canon, is_finale: Bool) -> List<Feeling> {
 }
 
 // Returns the trust that every circle loses when a chapter leaves this many questions open.
-pub fn backlog_cost(open: Size) -> Int { question_cost * max(open - free_questions, 0) }
+pub fn backlog_cost(open: Size) -> Int { trust_per_extra_question * max(open - charge_limit, 0) }
 
 pub data Readers { circle: Circle, copies: Int = 1000, trust: Int = neutral_trust }
 pub data Reaction { before: Readers, after: Readers, feelings: List<Feeling> }

@@ -8,6 +8,10 @@ test "`help` gives the cost of open questions" {
     .contains("costs every circle 3 trust for each question beyond four that it leaves open")
 }
 
+test "`help` says how many questions are a muddle" {
+  expect last_reply(["help"]).contains("More than four at once are a muddle.")
+}
+
 test "`help` says how to name someone, and who changes surname at a wedding" {
   expect last_reply(["help"]).contains(
     each(
