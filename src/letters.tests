@@ -1,10 +1,10 @@
-import ./readers { Reaction, Readers }
+import ./readers { Charge, Reaction, Readers }
 import ./story_helpers { ada, alphabet_serial, barnaby }
 
 fn reaction(circle: Circle, felt: [(Topic, Int)]) -> Reaction {
   feelings =
     felt.map(((topic, points)) => Feeling { topic, subject: :people([ada, barnaby]), points })
-  Reaction { before: Readers { circle }, after: Readers { circle }, feelings }
+  Reaction { before: Readers { circle }, after: Readers { circle }, feelings, charge: Charge(0) }
 }
 
 fn texts(edit postbag: Postbag, take reactions: List<Reaction>) -> List<Text> {

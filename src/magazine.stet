@@ -3,7 +3,7 @@ import ./editor { Memo, Sales }
 import ./game { Game, Issue }
 import ./letters { Letter }
 import ./purse
-import ./readers { Reaction, Topic, backlog_cost }
+import ./readers { Reaction, Topic }
 import ./sheet { Sheet }
 import ./voices
 
@@ -45,10 +45,12 @@ fn show_circulation(edit sheet: Sheet, game: Game, reactions: [Reaction]) {
   sheet.heading("Circulation {game.circulation().with_commas()} ({signed(change)})")
   sheet.columns(reactions.map(circulation_row), [:left, :right, :right, :left, :right])
 
-  open = game.published.unanswered().size
-  cost = backlog_cost(open)
-  if cost > 0 {
-    sheet.say("{open} questions are open, which costs every circle {cost} trust.", lead: "  ")
+  charge = reactions[0].charge  // Every circle is charged alike.
+  if charge.trust > 0 {
+    sheet.say(
+      "{charge.open_questions} questions are open, which costs every circle {charge.trust} trust.",
+      lead: "  ",
+    )
   }
 }
 

@@ -1,7 +1,7 @@
 import random
 import ./balance { Writer, fill_chapter }
 import ./editor { looks_at }
-import ./readers { Feeling, Readers }
+import ./readers { Charge, Feeling, Readers }
 import ./sheet { as_printed, unwrapped }
 
 test "an issue shows its chapter, letters, circulation, rent and memo" {
@@ -76,7 +76,7 @@ test "a fall that nothing annoying explains is put down to trust just when 50 wo
     manuscript = copy game.manuscript()
     is_finale = manuscript.chapter == game.editor.last_chapter
     for reaction in game.print().reactions {
-      Reaction { before, after, feelings } = reaction
+      Reaction { before, after, feelings, .. } = reaction
       is_annoyed = Topic.all.any(
         topic => feelings.filter(feeling => feeling.topic == topic).sum(feeling => feeling.points)
           < 0
@@ -101,5 +101,5 @@ test "trust isn't blamed if 50 would only have held sales level" {
   before = Readers { circle: :gossips, copies: 960, trust: 40 }
   after = Readers { ..before, copies: 810 + 12 * points }
   feeling = Feeling { topic: :quarrel, subject: :serial, points }
-  expect mood(Reaction { before, after, feelings: [feeling] }) == words
+  expect mood(Reaction { before, after, feelings: [feeling], charge: Charge(0) }) == words
 }

@@ -281,11 +281,15 @@ fn Circle.suspense(self, canon: Canon, is_finale: Bool) -> List<Feeling> {
   complaints + hooks.first_items(threads_followed)
 }
 
-// Returns the trust that every circle loses when a chapter leaves this many questions open.
-pub fn backlog_cost(open: Size) -> Int { trust_per_extra_question * max(open - charge_limit, 0) }
+// The trust that a chapter costs a circle for the questions that it leaves open.
+pub data Charge { open_questions: Size, trust: Int }
+
+pub fn Charge.new(open_questions: Size) -> Charge {
+  Charge { open_questions, trust: trust_per_extra_question * max(open_questions - charge_limit, 0) }
+}
 
 pub data Readers { circle: Circle, copies: Int = 1000, trust: Int = neutral_trust }
-pub data Reaction { before: Readers, after: Readers, feelings: List<Feeling> }
+pub data Reaction { before: Readers, after: Readers, feelings: List<Feeling>, charge: Charge }
 
 // Reads the canon's current chapter.
 pub fn Readers.read(self, canon: Canon, is_finale: Bool = false) -> Reaction {
@@ -311,6 +315,7 @@ pub fn Readers.read(self, canon: Canon, is_finale: Bool = false) -> Reaction {
   // All of their feelings count toward trust, less 3 for each open question beyond four, whether
   // they remember it or not. A twist's price comes on top of that sum, which then can't be a gain.
   spec open = canon.unanswered().size
+  claim result.charge.open_questions == open and result.charge.trust == 3 * max(open - 4, 0)
   spec net = result.feelings.sum(feeling => feeling.topic.trust) - 3 * max(open - 4, 0)
   claim result.after.trust
     == @trust
@@ -350,8 +355,10 @@ pub fn Readers.read(self, canon: Canon, is_finale: Bool = false) -> Reaction {
     }
   }
 
+  charge = Charge(canon.unanswered().size)
+
   // Nothing else in a chapter can make up for a twist.
-  earned = feelings.sum(feeling => feeling.topic.trust) - backlog_cost(canon.unanswered().size)
+  earned = feelings.sum(feeling => feeling.topic.trust) - charge.trust
   trust = @trust
     + (if overturned.is_empty() {
       earned
@@ -360,7 +367,7 @@ pub fn Readers.read(self, canon: Canon, is_finale: Bool = false) -> Reaction {
     })
 
   copies = copies_sold(@copies, feelings.sum(feeling => feeling.points), trust)
-  Reaction { before: self, after: Readers { circle: @circle, copies, trust }, feelings }
+  Reaction { before: self, after: Readers { circle: @circle, copies, trust }, feelings, charge }
 }
 
 // Whether they'd have bought more than last week, if their trust were now what it started at.
