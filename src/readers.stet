@@ -7,6 +7,10 @@ pub const max_credit = 3    // The most clues that count toward one answer.
 const threads_followed = 3  // The most questions that keep one reader in suspense.
 const neutral_trust = 50
 
+// A twist is a thrill as well as a lie, so each overturned fact pleases a circle by this much, less
+// its `twist_cost`. Thrill-seekers come out ahead, Gossips even, and the others annoyed.
+const twist_thrill = 6
+
 // Two separate rules limit open questions. A circle is muddled by a new one that leaves it with too
 // many in mind. And every circle is charged for too many, whether it remembers them or not.
 pub const muddle_limit = 4
@@ -281,6 +285,36 @@ fn Circle.suspense(self, canon: Canon, is_finale: Bool) -> List<Feeling> {
   complaints + hooks.first_items(threads_followed)
 }
 
+// Returns all that a circle feels about the latest chapter, given its scenes and the facts that
+// they overturn.
+fn Circle.feelings_about_chapter(
+  self,
+  canon: Canon,
+  scenes: [Scene],
+  overturned: [Published],
+  is_finale: Bool,
+) -> List<Feeling> {
+  // Each scene is felt once, and nothing else counts as a fair answer or a cheer.
+  spec felt = scenes.flat_map(scene => @feelings_about(canon, scene))
+  claim felt.is_prefix_of(result)
+    and every feeling in result[felt.size..] { feeling.topic is not :fair | :cheer }
+
+  // Only an answer with a clue in an earlier chapter adds to trust.
+  claim every feeling in result {
+    if feeling.topic.trust > 0 {
+      any scene in scenes { is_clued_revelation(canon, scene) }
+    }
+  }
+
+  scenes.flat_map(scene => @feelings_about(canon, scene))
+    + overturned.map(published => @feeling_about_twist(published))
+    + @suspense(canon, is_finale)
+}
+
+fn Circle.feeling_about_twist(self, overturned: Published) -> Feeling {
+  Feeling { topic: :twist, subject: :fact(overturned), points: twist_thrill - @twist_cost }
+}
+
 // The trust that a chapter costs a circle for the questions that it leaves open.
 pub data Charge { open_questions: Size, trust: Int }
 
@@ -288,46 +322,42 @@ pub fn Charge.new(open_questions: Size) -> Charge {
   Charge { open_questions, trust: trust_per_extra_question * max(open_questions - charge_limit, 0) }
 }
 
+fn Circle.trust_change(self, feelings: [Feeling], charge: Charge, facts_overturned: Size) -> Int {
+  earned = feelings.sum(feeling => feeling.topic.trust) - charge.trust
+  if facts_overturned == 0 { return earned }
+
+  // Fair answers can offset the charge, but nothing can make up for a twist.
+  min(earned, 0) - facts_overturned * @twist_cost
+}
+
 pub data Readers { circle: Circle, copies: Int = 1000, trust: Int = neutral_trust }
 pub data Reaction { before: Readers, after: Readers, feelings: List<Feeling>, charge: Charge }
 
 // Reads the canon's current chapter.
 pub fn Readers.read(self, canon: Canon, is_finale: Bool = false) -> Reaction {
-  claim result.before == self and result.after.circle == @circle and result.after.copies >= 0
-  claim if canon.has_new_twist() { result.after.trust < @trust }
-
-  // Each overturned fact costs its full price, whatever else the chapter holds.
   spec latest = canon.scenes.filter(scene => scene.chapter == canon.chapter)
-  claim if canon.has_new_twist() {
-    result.after.trust <= @trust - latest.sum(scene => scene.overturns.size) * @circle.twist_cost
-  }
-
-  // Each scene of the chapter is felt once, and nothing else counts as a fair answer or a cheer.
-  spec felt = latest.flat_map(scene => @circle.feelings_about(canon, scene))
-  claim felt.is_prefix_of(result.feelings)
-    and every feeling in result.feelings[felt.size..] { feeling.topic is not :fair | :cheer }
-
-  // Only an answer with a clue in an earlier chapter wins trust.
-  claim if result.after.trust > @trust {
-    any scene in latest { is_clued_revelation(canon, scene) }
-  }
-
-  // All of their feelings count toward trust, less 3 for each open question beyond four, whether
-  // they remember it or not. A twist's price comes on top of that sum, which then can't be a gain.
   spec open = canon.unanswered().size
-  claim result.charge.open_questions == open and result.charge.trust == 3 * max(open - 4, 0)
-  spec net = result.feelings.sum(feeling => feeling.topic.trust) - 3 * max(open - 4, 0)
-  claim result.after.trust
-    == @trust
-      + if canon.has_new_twist() {
-        min(net, 0) - latest.sum(scene => scene.overturns.size) * @circle.twist_cost
-      } else {
-        net
-      }
+  claim result.before == self and result.after.circle == @circle and result.after.copies >= 0
+  claim result.feelings == @circle.feelings_about_chapter(
+    canon,
+    latest,
+    latest.flat_map(scene => scene.overturns),
+    is_finale,
+  )
 
-  // With more than four questions open, no chapter keeps their trust without a clued answer,
-  // however much it pleases them.
-  claim if open > 4 and result.after.trust >= @trust {
+  // The charge is 3 for each open question beyond four, whether they remember it or not.
+  claim result.charge.open_questions == open and result.charge.trust == 3 * max(open - 4, 0)
+
+  // All of their feelings count toward trust, less the charge. The price of each overturned fact
+  // comes on top of that sum, which then can't be a gain.
+  spec net = result.feelings.sum(feeling => feeling.topic.trust) - result.charge.trust
+  spec price = latest.sum(scene => scene.overturns.size) * @circle.twist_cost
+  claim result.after.trust == @trust + if canon.has_new_twist() { min(net, 0) - price } else { net }
+
+  // However much a chapter pleases them, a twist lowers their trust. And it takes a clued answer to
+  // raise it, or even to keep it with more than four questions open.
+  claim if canon.has_new_twist() { result.after.trust < @trust }
+  claim if result.after.trust > @trust or (open > 4 and result.after.trust == @trust) {
     any scene in latest { is_clued_revelation(canon, scene) }
   }
 
@@ -337,35 +367,12 @@ pub fn Readers.read(self, canon: Canon, is_finale: Bool = false) -> Reaction {
 
   scenes = canon.scenes_of(canon.chapter)
   overturned = scenes.flat_map(scene => scene.overturns)
-  feelings = scenes.flat_map(scene => @circle.feelings_about(canon, scene))
-    + overturned.map(published => Feeling {
-      topic: :twist,
-      subject: :fact(published),
-      points: 6 - @circle.twist_cost,
-    })
-    + @circle.suspense(canon, is_finale)
-
   prove identical(scenes, latest)
   prove overturned.size == latest.sum(scene => scene.overturns.size)
 
-  // Trust can rise only if some feeling adds to it.
-  prove every feeling in feelings {
-    if feeling.topic.trust > 0 {
-      any scene in latest { is_clued_revelation(canon, scene) }
-    }
-  }
-
+  feelings = @circle.feelings_about_chapter(canon, scenes, overturned, is_finale)
   charge = Charge(canon.unanswered().size)
-
-  // Nothing else in a chapter can make up for a twist.
-  earned = feelings.sum(feeling => feeling.topic.trust) - charge.trust
-  trust = @trust
-    + (if overturned.is_empty() {
-      earned
-    } else {
-      min(earned, 0) - overturned.size * @circle.twist_cost
-    })
-
+  trust = @trust + @circle.trust_change(feelings, charge, overturned.size)
   copies = copies_sold(@copies, feelings.sum(feeling => feeling.points), trust)
   Reaction { before: self, after: Readers { circle: @circle, copies, trust }, feelings, charge }
 }
