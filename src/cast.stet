@@ -18,7 +18,7 @@ pub table Gender | subject: Str | object: Str | possessive: Str {
 
 pub data Character {
   name: Text,
-  birth_surname: Text,  // `Serial.surnames` says what it is after any weddings.
+  birth_surname: Text,  // names.stet says what it is after any weddings.
   gender: Gender,
   role: Text,
   habit: Text,
@@ -169,16 +169,3 @@ pub fn Cast.generate(edit rng: random.Rng) -> Cast {
 }
 
 pub fn Cast.name(self, person: Person) -> Str { @characters[person].name }
-
-// Finds all those who have arrived and answer to a word, in either case. That's their entry in
-// `current_surnames`, or the start of their first name.
-pub fn Cast.find(self, word: Str, headcount: Headcount, current_surnames: [Str]) -> List<Person> {
-  claim every person in result { person < headcount }
-
-  if word.is_empty() { return [] }
-  wanted = word.lower_ascii()
-  List.filled_by(headcount, at => Person(at)).filter(person => {
-    @name(person).lower_ascii().starts_with(wanted)
-      or current_surnames[person].lower_ascii() == wanted
-  })
-}

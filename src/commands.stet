@@ -60,7 +60,7 @@ fn parse_move(game: Game, words: [Str]) -> Move {
   var people = List<Person>(), questions = List<Question>()
   for at in 1..words.size {
     word = words[at]
-    if people.last() is some(person) and is_full_name(game, person, words[at - 1], word) {
+    if people.last() is some(person) and game.names().is_full_name(words[at - 1], word, person) {
       continue
     }
 
@@ -95,13 +95,7 @@ fn parse_move(game: Game, words: [Str]) -> Move {
   }
 }
 
-// Whether two lowercase words are the start of a person's first name, and their surname now.
-fn is_full_name(game: Game, person: Person, start: Str, surname: Str) -> Bool {
-  game.serial.cast.name(person).lower_ascii().starts_with(start)
-    and game.surnames()[person].lower_ascii() == surname
-}
-
-// This checks `Cast.find`, so neither may be written in terms of the other.
+// This checks `Names.find`, so neither may be written in terms of the other.
 spec fn answers_to(game: Game, person: Person, word: Str) -> Bool {
   person < game.manuscript().headcount
     and word.size > 0
@@ -124,7 +118,7 @@ fn parse_person(game: Game, word: Str) -> Person {
       and every person: Person { namesakes.has(person) == answers_to(game, person, word) }
   }
 
-  people = game.serial.cast.find(word, game.manuscript().headcount, game.surnames())
+  people = game.names().find(word, game.manuscript().headcount)
   match people[..] {
     [] => fail Mistake.unknown_name
     [person] => person

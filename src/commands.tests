@@ -67,8 +67,8 @@ test "in every move, a full name means the same one person as the first name" (s
         person = Person(rng.below(canon.headcount))
         name = game.serial.cast.name(person)
         plain += " {name}"
-        full += " {game.serial.full_name(canon.scenes, person)}"
-        shortened += " {name.first_bytes(rng.between(1, name.size))} {game.surnames()[person]}"
+        full += " {game.names().full_name(person)}"
+        shortened += " {name.first_bytes(rng.between(1, name.size))} {game.names().surnames[person]}"
       } else {
         plain += " 1"
         full += " 1"
@@ -91,7 +91,7 @@ test "any other two names are read one by one, as if `and` stood between them" (
   var rng = random.new(seed)
   game = game_of_weddings(seed, edit rng)
   canon = game.manuscript()
-  full_names = canon.people().map(person => game.serial.full_name(canon.scenes, person))
+  full_names = canon.people().map(person => game.names().full_name(person))
   characters = game.serial.cast.characters[..canon.headcount + 1]
   words = characters.map(character => character.name)
     + characters.map(character => character.birth_surname)

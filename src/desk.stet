@@ -71,6 +71,7 @@ fn with_clues(game: Game, question: Question, people: [Person]) -> Text {
 pub fn show_cast(edit sheet: Sheet, game: Game) {
   sheet.heading("The cast")
   canon = game.manuscript()
+  names = game.names()
   for person in canon.people() {
     character = game.serial.cast.characters[person]
     fate = if canon.is_present(person) {
@@ -84,7 +85,7 @@ pub fn show_cast(edit sheet: Sheet, game: Game) {
     }
 
     sheet.say(
-      "{game.serial.full_name(canon.scenes, person)}{fate}, the {character.role}, who {character.habit}",
+      "{names.full_name(person)}{fate}, the {character.role}, who {character.habit}",
       lead: "  ",
     )
   }

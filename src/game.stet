@@ -4,6 +4,7 @@ import ./canon { Canon, Scene, continues }
 import ./cast { Person }
 import ./editor { Editor, Memo, Sales }
 import ./generator
+import ./names { Names, surname_after }
 import ./plot { Move, Question }
 import ./prose { Serial }
 import ./purse { Purse }
@@ -65,7 +66,7 @@ pub spec fn Game.carries_on_from(self, earlier: Game) -> Bool {
 }
 
 pub spec fn Game.surname_of(self, person: Person) -> Str {
-  @serial.surname_after(@manuscript().scenes, person)
+  surname_after(@serial.cast, @manuscript().scenes, person)
 }
 
 pub fn Game.new(seed: u64) -> Game {
@@ -99,11 +100,11 @@ pub fn Game.manuscript(self) -> read Canon { @drafts.last() else @published }
 
 pub fn Game.draft(self) -> List<Scene> { @manuscript().scenes_of(@published.chapter) }
 
-// Returns the surname that each person has now, counting the draft.
-pub fn Game.surnames(self) -> List<Str> {
-  claim every person: Person { result[person] == @surname_of(person) }
+// Returns the names that people have now, counting the draft.
+pub fn Game.names(self) -> Names {
+  claim every person: Person { result.surnames[person] == @surname_of(person) }
 
-  @serial.surnames(@manuscript().scenes)
+  Names.after(@serial.cast, @manuscript().scenes)
 }
 
 // Returns the open questions whose last suspect was taken away by the draft's last scene.
@@ -168,7 +169,7 @@ pub fn Game.undo(edit self) {
   spec scenes = (old self).manuscript().scenes
   claim if succeeds {
     every person: Person {
-      @surname_of(person) == @serial.surname_after(scenes[..scenes.size - 1], person)
+      @surname_of(person) == surname_after(@serial.cast, scenes[..scenes.size - 1], person)
     }
   }
 

@@ -2,7 +2,8 @@
 import random
 import ./canon { Canon, Scene, continues }
 import ./cases { Case }
-import ./cast { Cast, Person, full_cast_size }
+import ./cast { Cast, Person }
+import ./names { Names }
 import ./plot { Crime, Fact, Published, Question }
 
 // The names and other particulars that make one serial read differently from another.
@@ -17,31 +18,6 @@ const houses: List<Text> = [
 pub fn Serial.generate(edit rng: random.Rng) -> Serial {
   title = "The {title_nouns[rng.below(title_nouns.size)]} of {houses[rng.below(houses.size)]}"
   Serial { title, cast: Cast.generate(edit rng), phrasing: u8(rng.below(256)) }
-}
-
-// Traces someone's surname back through the weddings, to the person who was born with it. This
-// checks `surnames`, so neither may be written in terms of the other.
-pub spec fn Serial.surname_after(self, scenes: [Scene], person: Person) -> Str {
-  last = scenes.last() else return @cast.characters[person].birth_surname
-  giver = if last.move is :wedding(one, other) and one == person { other } else { person }
-  @surname_after(scenes[..scenes.size - 1], giver)
-}
-
-// Returns the surname that each person has once these scenes have been played.
-pub fn Serial.surnames(self, scenes: [Scene]) -> List<Str> {
-  claim result.size == full_cast_size
-  claim every person: Person { result[person] == @surname_after(scenes, person) }
-
-  var surnames = @cast.characters.map(character => character.birth_surname[..])
-  for scene in scenes {
-    if scene.move is :wedding(one, other) { surnames[one] = surnames[other] }
-  }
-
-  surnames
-}
-
-pub fn Serial.full_name(self, scenes: [Scene], person: Person) -> Text {
-  "{@cast.name(person)} {@surnames(scenes)[person]}"
 }
 
 // Clues and alibis never say what anyone did or where they were, since the person may have been
@@ -103,7 +79,7 @@ pub fn Serial.scene(self, canon: Canon, scene: Scene) -> Text {
       "As to {@label(question)}: {@stock_scene(alibi_scenes, canon, scene, suspect)}"
     :reveal(culprit, questions) => {
       // A later wedding mustn't change the name that was printed.
-      full_name = @full_name(canon.scenes[..scene.position], culprit)
+      full_name = Names.after(@cast, canon.scenes[..scene.position]).full_name(culprit)
       @revelation(canon, scene.chapter, culprit, full_name, questions)
     }
     :reopen(_, accused) => "{@cast.name(accused)} is innocent, and the case is open again."
@@ -131,7 +107,7 @@ pub proof fn reads_the_same_ever_after(serial: Serial, earlier: Canon, later: Ca
   }
 
   if scene.move is :reveal(culprit, questions) {
-    full_name = serial.full_name(earlier.scenes[..scene.position], culprit)
+    full_name = Names.after(serial.cast, earlier.scenes[..scene.position]).full_name(culprit)
     revelation_reads_the_same(serial, earlier, later, scene.chapter, culprit, full_name, questions)
   }
 }
@@ -189,7 +165,7 @@ fn Serial.opening(self, crime: Crime, witnesses: [Person]) -> Text {
 
 fn Serial.wedding(self, canon: Canon, scene: Scene, one: Person, other: Person) -> Text {
   ceremony = @stock_scene(wedding_scenes, canon, scene, one, other)
-  surnames = @surnames(canon.scenes[..scene.position])
+  surnames = Names.after(@cast, canon.scenes[..scene.position]).surnames
   if surnames[one] == surnames[other] { return ceremony }
   "{ceremony} {@pronoun(one)} is {@cast.name(one)} {surnames[other]} now."
 }

@@ -1,3 +1,4 @@
+import ./cast { full_cast_size }
 import ./editor { longest_run }
 import ./game { pages_per_chapter }
 import ./plot { Move, Mystery }
@@ -132,7 +133,13 @@ test "nobody confesses to a crime under another one's name" {
 
   culprit = each(ada, barnaby)
   for question in questions {
-    confession = serial.revelation(Canon(), 9, culprit, serial.full_name([], culprit), [question])
+    confession = serial.revelation(
+      Canon(),
+      9,
+      culprit,
+      Names.after(serial.cast, []).full_name(culprit),
+      [question],
+    )
     for other in questions {
       if other != question { expect not confession.contains(serial.label(other)) }
     }

@@ -139,7 +139,7 @@ fn ask_who(game: Game) -> Text {
 }
 
 fn ask_which(game: Game, namesakes: [Person]) -> Text {
-  "Which {game.surnames()[namesakes[0]]}? {game.serial.names(namesakes, conjunction: "or")}."
+  "Which {game.names().surnames[namesakes[0]]}? {game.serial.names(namesakes, conjunction: "or")}."
 }
 
 fn explain_mistake(game: Game, mistake: Mistake) -> Text {
