@@ -52,47 +52,35 @@ pub fn parse(game: Game, line: Str) -> Command {
   :write(parse_move(game, words), false)
 }
 
-// Names and numbers can't be mistaken for each other, so they may come in any order.
 fn parse_move(game: Game, words: [Str]) -> Move {
   first = words.first() else fail Mistake.unknown_command
   verb = Verb.from_name(first) else fail Mistake.unknown_command
-  canon = game.manuscript()
-  var people = List<Person>(), questions = List<Question>()
-  for at in 1..words.size {
-    word = words[at]
-    if people.last() is some(person) and game.names().is_full_name(words[at - 1], word, person) {
-      continue
-    }
+  build_move(game, verb, parse_operands(game, words[1..]))
+}
 
+data Operands { people: List<Person> = [], questions: List<Question> = [] }
+
+// Names and numbers can't be mistaken for each other, so they may come in any order.
+fn parse_operands(game: Game, words: [Str]) -> Operands {
+  names = game.names()
+  var operands = Operands {}, at = 0
+  while words.get(at) is some(word) {
+    at += 1
     if word.to_int() is some(number) {
-      questions.push(
-        canon.questions().first_where(question => question.number == number)
-          else fail Mistake.unknown_question(number)
-      )
+      operands.questions.push(find_question(game, number))
     } else if word != "and" {
-      people.push(parse_person(game, word))
+      person = parse_person(game, word)
+      operands.people.push(person)
+      if words.get(at) is some(next) and names.is_full_name(word, next, person) { at += 1 }
     }
   }
 
-  match (verb, people[..], questions[..]) {
-    (:murder, [victim], []) => mystery(game, :murder, victim)
-    (:vanish, [victim], []) => mystery(game, :disappearance, victim)
-    (:theft, [victim], []) => mystery(game, :theft, victim)
-    (:blackmail, [victim], []) => mystery(game, :blackmail, victim)
-    (:haunt, [victim], []) => mystery(game, :haunting, victim)
-    (:clue, [suspect], [question]) => :clue(question, suspect)
-    (:alibi, [suspect], [question]) => :alibi(question, suspect)
-    (:reveal, [culprit], _) => :reveal(culprit, questions)
-    (:reopen, [], [question]) => :reopen(
-      question.crime,
-      canon.culprit(question.crime) else fail Mistake.nobody_accused(question),
-    )
-    (:romance, [one, other], []) => :romance(one, other)
-    (:wedding, [one, other], []) => :wedding(one, other)
-    (:quarrel, [one, other], []) => :quarrel(one, other)
-    (:arrive, [], []) => :arrive
-    else => fail Mistake.usage(verb)
-  }
+  operands
+}
+
+fn find_question(game: Game, number: Int) -> Question {
+  game.manuscript().questions().first_where(question => question.number == number)
+    else fail Mistake.unknown_question(number)
 }
 
 // This checks `Names.find`, so neither may be written in terms of the other.
@@ -123,6 +111,29 @@ fn parse_person(game: Game, word: Str) -> Person {
     [] => fail Mistake.unknown_name
     [person] => person
     else => fail Mistake.shared_surname(people)
+  }
+}
+
+fn build_move(game: Game, verb: Verb, take operands: Operands) -> Move {
+  Operands { people, questions } = take operands
+  match (verb, people[..], questions[..]) {
+    (:murder, [victim], []) => mystery(game, :murder, victim)
+    (:vanish, [victim], []) => mystery(game, :disappearance, victim)
+    (:theft, [victim], []) => mystery(game, :theft, victim)
+    (:blackmail, [victim], []) => mystery(game, :blackmail, victim)
+    (:haunt, [victim], []) => mystery(game, :haunting, victim)
+    (:clue, [suspect], [question]) => :clue(question, suspect)
+    (:alibi, [suspect], [question]) => :alibi(question, suspect)
+    (:reveal, [culprit], _) => :reveal(culprit, questions)
+    (:reopen, [], [question]) => :reopen(
+      question.crime,
+      game.manuscript().culprit(question.crime) else fail Mistake.nobody_accused(question),
+    )
+    (:romance, [one, other], []) => :romance(one, other)
+    (:wedding, [one, other], []) => :wedding(one, other)
+    (:quarrel, [one, other], []) => :quarrel(one, other)
+    (:arrive, [], []) => :arrive
+    else => fail Mistake.usage(verb)
   }
 }
 
