@@ -77,11 +77,7 @@ pub fn Serial.scene(self, canon: Canon, scene: Scene) -> Text {
     }
     :alibi(question, suspect) =>
       "As to {@label(question)}: {@stock_scene(alibi_scenes, canon, scene, suspect)}"
-    :reveal(culprit, questions) => {
-      // A later wedding mustn't change the name that was printed.
-      full_name = Names.after(@cast, canon.scenes[..scene.position]).full_name(culprit)
-      @revelation(canon, scene.chapter, culprit, full_name, questions)
-    }
+    :reveal(culprit, questions) => @revelation(canon, scene, culprit, questions)
     :reopen(_, accused) => "{@cast.name(accused)} is innocent, and the case is open again."
     :romance(one, other) => @stock_scene(romance_scenes, canon, scene, one, other)
     :quarrel(one, other) => @stock_scene(quarrel_scenes, canon, scene, one, other)
@@ -107,8 +103,7 @@ pub proof fn reads_the_same_ever_after(serial: Serial, earlier: Canon, later: Ca
   }
 
   if scene.move is :reveal(culprit, questions) {
-    full_name = Names.after(serial.cast, earlier.scenes[..scene.position]).full_name(culprit)
-    revelation_reads_the_same(serial, earlier, later, scene.chapter, culprit, full_name, questions)
+    revelation_reads_the_same(serial, earlier, later, scene, culprit, questions)
   }
 }
 
@@ -116,20 +111,20 @@ proof fn revelation_reads_the_same(
   serial: Serial,
   earlier: Canon,
   later: Canon,
-  chapter: Int,
+  scene: Scene,
   culprit: Person,
-  full_name: Str,
   questions: [Question],
 ) {
-  require continues(earlier.scenes, later.scenes)
-  require every added in later.scenes[earlier.scenes.size..] { added.chapter >= chapter }
+  require earlier.scenes.has(scene) and continues(earlier.scenes, later.scenes)
+  require every added in later.scenes[earlier.scenes.size..] { added.chapter >= scene.chapter }
 
-  claim if serial.revelation(earlier, chapter, culprit, full_name, questions) returns first
-      and serial.revelation(later, chapter, culprit, full_name, questions) returns again {
+  claim if serial.revelation(earlier, scene, culprit, questions) returns first
+      and serial.revelation(later, scene, culprit, questions) returns again {
     again == first
   }
 
   // No later scene is a clue from before this chapter.
+  chapter = scene.chapter
   prove every question in questions {
     later.fair_clues(question.crime, culprit, chapter)
       == earlier.fair_clues(question.crime, culprit, chapter)
@@ -167,26 +162,26 @@ fn Serial.wedding(self, canon: Canon, scene: Scene, one: Person, other: Person) 
   ceremony = @stock_scene(wedding_scenes, canon, scene, one, other)
   surnames = Names.after(@cast, canon.scenes[..scene.position]).surnames
   if surnames[one] == surnames[other] { return ceremony }
-  "{ceremony} {@pronoun(one)} is {@cast.name(one)} {surnames[other]} now."
+  "{ceremony} {@pronoun(one)} is {@full_name(canon, scene, one)} now."
 }
 
 fn Serial.arrival(self, canon: Canon, scene: Scene) -> Text {
   character = @cast.characters[scene.newcomer()]
   entrance = @stock_scene(arrival_scenes, canon, scene, scene.newcomer())
-  "{entrance} {character.name} {character.birth_surname}, the {character.role}, has come from far away, and {character.habit}."
+  "{entrance} {@full_name(canon, scene, scene.newcomer())}, the {character.role}, has come from far away, and {character.habit}."
 }
 
 fn Serial.revelation(
   self,
   canon: Canon,
-  chapter: Int,
+  scene: Scene,
   culprit: Person,
-  full_name: Str,
   questions: [Question],
 ) -> Text {
   character = @cast.characters[culprit]
-  answers = questions.map(question => @answer(canon, chapter, culprit, question))
-  text = "{full_name}, the {character.role}, is unmasked! {answers.join(" ")}"
+  answers = questions.map(question => @answer(canon, scene.chapter, culprit, question))
+  text =
+    "{@full_name(canon, scene, culprit)}, the {character.role}, is unmasked! {answers.join(" ")}"
   "{text} \"{character.motive}\" {character.gender.subject} cries. {character.name} is arrested, and sent to gaol.".replace(
     ".\" ",
     ",\" ",
@@ -204,6 +199,11 @@ fn Serial.answer(self, canon: Canon, chapter: Int, culprit: Person, question: Qu
   exhibits = canon.fair_clues(question.crime, culprit, chapter).map(clue => @exhibit(canon, clue))
   solution.replace("<culprit>", @pronoun(culprit))
     + if exhibits.is_empty() { " No proof is offered." } else { " The proof: {listed(exhibits)}." }
+}
+
+// Returns the name that someone has at the end of a scene, which a later wedding mustn't change.
+fn Serial.full_name(self, canon: Canon, scene: Scene, person: Person) -> Text {
+  Names.after(@cast, canon.scenes[..scene.position + 1]).full_name(person)
 }
 
 // Returns the pronoun that starts a sentence about someone.

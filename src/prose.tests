@@ -132,14 +132,10 @@ test "nobody confesses to a crime under another one's name" {
   })
 
   culprit = each(ada, barnaby)
+  var canon = Canon()
+  unmasking = canon.write(:reveal(culprit, [open(edit canon, :theft, clara)]))
   for question in questions {
-    confession = serial.revelation(
-      Canon(),
-      9,
-      culprit,
-      Names.after(serial.cast, []).full_name(culprit),
-      [question],
-    )
+    confession = serial.revelation(canon, unmasking, culprit, [question])
     for other in questions {
       if other != question { expect not confession.contains(serial.label(other)) }
     }
