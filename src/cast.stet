@@ -139,8 +139,8 @@ fn deal<T: Equal + Copy>(
 }
 
 // Returns as many women as men, in a random order.
-fn half_of_the_genders(edit rng: random.Rng) -> List<Gender> {
-  var genders = List.filled_by(full_cast_size / 2, at => Gender.all[at % 2])
+fn balanced_genders(edit rng: random.Rng, count: Size) -> List<Gender> {
+  var genders = List.filled_by(count, at => Gender.all[at % 2])
   rng.shuffle(edit genders)
   genders
 }
@@ -155,7 +155,10 @@ pub fn Cast.generate(edit rng: random.Rng) -> Cast {
   drawn_surnames = deal(edit rng, edit newcomer_rng, surnames, [])
   drawn_habits = deal(edit rng, edit newcomer_rng, habits, newcomer_habits)
   drawn_motives = deal(edit rng, edit newcomer_rng, motives, newcomer_motives)
-  genders = half_of_the_genders(edit rng) + half_of_the_genders(edit newcomer_rng)
+
+  // Seven can't be balanced, so the first newcomer gets the gender that they leave over.
+  half = full_cast_size / 2
+  genders = balanced_genders(edit rng, half) + balanced_genders(edit newcomer_rng, half)
   characters = List.filled_by(full_cast_size, at => Character {
     name: genders[at].pick(name_pairs[at]),
     birth_surname: drawn_surnames[at],

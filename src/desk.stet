@@ -35,12 +35,12 @@ pub fn show_warnings(edit sheet: Sheet, game: Game) {
 pub fn show_question(edit sheet: Sheet, game: Game, question: Question) {
   canon = game.manuscript()
   suspects = canon.suspects(question.crime)
-  ruled_out = canon.people().filter(
+  clued_non_suspects = canon.people().filter(
     person => not suspects.has(person) and credit(canon, question, person, canon.chapter + 1) > 0
   )
   var notes = "Could be: {with_clues(game, question, suspects)}."
-  if not ruled_out.is_empty() {
-    notes.add(" By a twist: {with_clues(game, question, ruled_out)}.")
+  if not clued_non_suspects.is_empty() {
+    notes.add(" By a twist: {with_clues(game, question, clued_non_suspects)}.")
   }
 
   for (stance, caption) in [(Stance.impatient, "Impatient"), (Stance.forgotten, "Forgotten by")] {

@@ -30,7 +30,7 @@ test "each circle has one stance on each open question" (seed: u64) {
   }
 }
 
-test "a seed starts with the seven that it had before there were newcomers" {
+test "seed 1 always starts with the same seven characters" {
   var sheet = Sheet()
   show_cast(edit sheet, Game(1))
   expect sheet.lines[2..] == [

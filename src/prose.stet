@@ -6,7 +6,8 @@ import ./cast { Cast, Person }
 import ./names { Names }
 import ./plot { Crime, Fact, Published, Question }
 
-// The names and other particulars that make one serial read differently from another.
+// The names and other particulars that make one serial read differently from another. `phrasing` is
+// a random number that says where the serial starts in each list of stock scenes and of cases.
 pub data Serial { title: Text, cast: Cast, phrasing: u8 }
 
 const title_nouns: List<Text> = ["Secret", "Curse", "Shadow", "Heirs", "Sorrows", "Riddle"]
@@ -180,12 +181,14 @@ fn Serial.revelation(
 ) -> Text {
   character = @cast.characters[culprit]
   answers = questions.map(question => @answer(canon, scene.chapter, culprit, question))
-  text =
-    "{@full_name(canon, scene, culprit)}, the {character.role}, is unmasked! {answers.join(" ")}"
-  "{text} \"{character.motive}\" {character.gender.subject} cries. {character.name} is arrested, and sent to gaol.".replace(
-    ".\" ",
-    ",\" ",
-  )
+  unmasking = "{@full_name(canon, scene, culprit)}, the {character.role}, is unmasked!"
+  outburst = "{quoted(character.motive)} {character.gender.subject} cries."
+  "{unmasking} {answers.join(" ")} {outburst} {character.name} is arrested, and sent to gaol."
+}
+
+// Quotes a speech that its sentence goes on from, so a closing full stop becomes a comma.
+fn quoted(speech: Str) -> Text {
+  if speech.strip_suffix(".") is some(words) { "\"{words},\"" } else { "\"{speech}\"" }
 }
 
 // Tells how the culprit did it, and cites the clues.
@@ -277,6 +280,8 @@ pub fn Serial.names(self, people: [Person], conjunction: Str = "and") -> Text {
 }
 
 fn Serial.case(self, crime: Crime) -> Case {
+  // Each kind of mystery reads different bits of `phrasing`. Without the shift, all five would
+  // start at the same place in their lists, and the same cases would always come together.
   cases.of(crime.mystery, crime.nth, start: @phrasing >> Int(crime.mystery))
 }
 
