@@ -85,6 +85,8 @@ fn Scene.new_alibis(self) -> List<Fact> {
   @absences.map(absence => Fact.innocent(absence.crime, absence.person))
 }
 
+pub type Whereabouts = present | dead | missing | in_gaol
+
 pub type Refusal =
   | same_person
   | no_questions
@@ -601,17 +603,29 @@ pub fn Canon.holds(self, fact: Fact) -> Bool {
 // Returns the cast so far, whether they're present or not.
 pub fn Canon.people(self) -> List<Person> { List.filled_by(@headcount, at => Person(at)) }
 
+pub fn Canon.whereabouts(self, person: Person) -> Whereabouts {
+  claim (result is :dead) == any published in @facts { published.fact == :dead(person) }
+  claim (result is :in_gaol) == any published in @facts { published.fact.imprisons(person) }
+  claim (result is :missing)
+    == any published in @facts { published.fact is :missing(crime) and crime.victim == person }
+
+  for published in @facts {
+    match published.fact {
+      :dead(victim) if victim == person => return :dead
+      :missing(crime) if crime.victim == person => return :missing
+      :gaoled(prisoner, _) if prisoner == person => return :in_gaol
+      else => {}
+    }
+  }
+
+  :present
+}
+
 // Whether someone can appear in a scene without a twist.
 pub fn Canon.is_present(self, person: Person) -> Bool {
   claim result == every published in @facts { not published.fact.keeps_away(person) }
 
-  not @holds(:dead(person))
-    and not @is_in_gaol(person)
-    and not @facts.any(published => published.fact is :missing(crime) and crime.victim == person)
-}
-
-pub fn Canon.is_in_gaol(self, person: Person) -> Bool {
-  @facts.any(published => published.fact.imprisons(person))
+  @whereabouts(person) is :present
 }
 
 fn Canon.is_cleared(self, crime: Crime, person: Person) -> Bool {

@@ -69,7 +69,7 @@ test "the dead and the missing need a twist to appear, and then they stay, or go
 
   _ = canon.write(move, is_twist: true)
   expect canon.is_present(ada) == (move is not :reveal(_, _))
-  expect canon.is_in_gaol(ada) == (move is :reveal(_, _))
+  expect (canon.whereabouts(ada) is :in_gaol) == (move is :reveal(_, _))
   expect not canon.holds(:dead(ada)) and not canon.holds(:missing(question.crime))
 }
 
@@ -199,7 +199,7 @@ test "a release clears the crimes of the last stay, and not those of one that wa
   expect canon.write(:reopen(second.crime, clara), is_twist: true).ends.is_empty()
   release = canon.write(:reopen(first.crime, clara), is_twist: true)
   expect release.absences == [Absence { crime: locked_up.crime, person: clara }]
-  expect canon.suspects(at_large.crime).has(clara) and canon.is_in_gaol(barnaby)
+  expect canon.suspects(at_large.crime).has(clara) and canon.whereabouts(barnaby) is :in_gaol
 }
 
 test "a prisoner who is killed or abducted by a twist has left gaol, and can't be freed from it" {
@@ -207,7 +207,7 @@ test "a prisoner who is killed or abducted by a twist has left gaol, and can't b
   theft = open(edit canon, :theft, ada)
   _ = canon.write(:reveal(clara, [theft]))
   _ = canon.write(:open(each(Mystery.murder, Mystery.disappearance), clara, []), is_twist: true)
-  expect not canon.is_in_gaol(clara)
+  expect canon.whereabouts(clara) is not :in_gaol
 
   retraction = canon.write(:reopen(theft.crime, clara), is_twist: true)
   expect retraction.ends.is_empty() and retraction.absences.is_empty()

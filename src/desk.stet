@@ -74,14 +74,11 @@ pub fn show_cast(edit sheet: Sheet, game: Game) {
   names = game.names()
   for person in canon.people() {
     character = game.serial.cast.characters[person]
-    fate = if canon.is_present(person) {
-      ""
-    } else if canon.holds(:dead(person)) {
-      " (dead)"
-    } else if canon.is_in_gaol(person) {
-      " (in gaol)"
-    } else {
-      " (missing)"
+    fate = match canon.whereabouts(person) {
+      :present => ""
+      :dead => " (dead)"
+      :missing => " (missing)"
+      :in_gaol => " (in gaol)"
     }
 
     sheet.say(

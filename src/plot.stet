@@ -69,7 +69,7 @@ pub spec fn Fact.keeps_away(self, person: Person) -> Bool {
     or @imprisons(person)
 }
 
-pub fn Fact.imprisons(self, person: Person) -> Bool {
+pub spec fn Fact.imprisons(self, person: Person) -> Bool {
   self is :gaoled(prisoner, _) and prisoner == person
 }
 
