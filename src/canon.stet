@@ -2,7 +2,7 @@
 import ./cast { Headcount, Person, first_cast_size, full_cast_size }
 import ./plot { Crime, Fact, Move, Published, Question }
 
-// Says that someone was being held away when a crime was done.
+// Says that someone was being held away when a crime was done, and so is innocent of it.
 pub data Absence { crime: Crime, person: Person }
 
 pub data Scene {
@@ -13,7 +13,7 @@ pub data Scene {
   introduces: Person?,
   overturns: List<Published>,
   ends: List<Published>,    // The facts that ran out on their own terms.
-  absences: List<Absence>,  // The new alibis of those whom it brings home or frees.
+  absences: List<Absence>,  // What those whom it brings home or frees are newly cleared of.
 }
 
 pub fn Scene.is_twist(self) -> Bool { not @overturns.is_empty() }
@@ -63,25 +63,25 @@ fn Scene.establishes(self) -> List<Fact> {
   match @move {
     :open(mystery, victim, witnesses) => {
       crime = @opened().crime
-      alibis = (witnesses + [victim]).map(person => Fact.innocent(crime, person))
+      cleared = (witnesses + [victim]).map(person => Fact.innocent(crime, person))
       match mystery {
-        :murder => alibis + [Fact.dead(victim)]
-        :disappearance => alibis + [Fact.missing(crime)]
-        :theft | :blackmail | :haunting => alibis
+        :murder => cleared + [Fact.dead(victim)]
+        :disappearance => cleared + [Fact.missing(crime)]
+        :theft | :blackmail | :haunting => cleared
       }
     }
     :alibi(question, suspect) => [:innocent(question.crime, suspect)]
     :reveal(culprit, questions) => questions.map(question => Fact.guilty(question.crime, culprit))
-      + @new_alibis()
+      + @innocence_from_absences()
       + [Fact.gaoled(culprit, @position)]
-    :reopen(crime, accused) => [Fact.innocent(crime, accused)] + @new_alibis()
+    :reopen(crime, accused) => [Fact.innocent(crime, accused)] + @innocence_from_absences()
     :wedding(one, other) => [:married(one, other)]
     :arrive => [:far_away(@newcomer(), @position)]
     :clue(_, _) | :romance(_, _) | :quarrel(_, _) => []
   }
 }
 
-fn Scene.new_alibis(self) -> List<Fact> {
+fn Scene.innocence_from_absences(self) -> List<Fact> {
   @absences.map(absence => Fact.innocent(absence.crime, absence.person))
 }
 
@@ -451,15 +451,15 @@ pub fn Canon.write(edit self, move: Move, is_twist: Bool = false) -> Scene {
     if move is :reveal(culprit, _) { culprit != absence.person } else { move is :reopen(_, _) }
   }
 
-  // Each crime in an absence gets a new alibi, or has an old one that this scene leaves alone.
+  // Each absence is listed, or its person has an earlier clearing that this scene leaves alone.
   prove every published in ends {
     every absence: Absence {
       if published.fact.detains_during(absence.crime, absence.person)
           and tells_of(absence.crime, @scenes) {
-        absences.has(absence) or any alibi in @facts {
-          alibi.fact == :innocent(absence.crime, absence.person)
-            and not overturns.has(alibi)
-            and not ends.has(alibi)
+        absences.has(absence) or any clearing in @facts {
+          clearing.fact == :innocent(absence.crime, absence.person)
+            and not overturns.has(clearing)
+            and not ends.has(clearing)
         }
       }
     }
@@ -489,7 +489,7 @@ pub fn Canon.write(edit self, move: Move, is_twist: Bool = false) -> Scene {
     if scene.states(fact) { @facts.has(Published { fact, chapter: @chapter }) }
   }
 
-  // The rescued and the freed gain their new alibis, and keep those that they had.
+  // The rescued and the freed are cleared by their absences, and lose no earlier clearing.
   prove every absence in scene.absences { scene.states(:innocent(absence.crime, absence.person)) }
   prove every absence in scene.absences {
     @facts.has(Published { fact: :innocent(absence.crime, absence.person), chapter: @chapter })
@@ -554,7 +554,7 @@ fn Canon.question_raised_by(self, move: Move) -> Question? {
   Question { number: @questions().size + 1, crime, opened_in: @chapter }
 }
 
-// Returns the new alibis of those who are let go when these facts run out.
+// Returns the absences that newly clear those who are let go when these facts run out.
 fn Canon.absences_ended_by(self, ends: [Published]) -> List<Absence> {
   claim every published in ends {
     every absence: Absence {
