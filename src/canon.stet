@@ -105,6 +105,7 @@ pub type Canon {
   pub readonly facts: List<Published> = [],  // Those that still stand.
   pub readonly headcount: Headcount = first_cast_size,
 }
+  // -- Scenes and chapters --
   // Nothing that has been written is changed or removed.
   claim every method { continues(old @scenes, @scenes) }
   // Nothing is added to a chapter that has ended, or to one that hasn't begun.
@@ -113,65 +114,8 @@ pub type Canon {
       and every scene in @scenes[(old @scenes).size..] { scene.chapter >= old @chapter }
   }
   claim every at, scene in @scenes { scene.position == at and scene.chapter <= @chapter }
-  // A fact stands until a new scene overturns it or brings it to its natural end.
-  claim every method {
-    every published in old @facts {
-      @facts.has(published)
-        or (@scenes.size > (old @scenes).size
-          and @scenes.last() is some(scene)
-          and (scene.overturns.has(published) or scene.move.ends(published.fact, old @facts)))
-    }
-  }
-  // Nothing is on record that no scene stated, and each fact cites the chapter that did.
-  claim every published in @facts {
-    any scene in @scenes {
-      scene.states(published.fact) and scene.chapter == published.chapter
-    }
-  }
-  // Nobody is on record as both guilty and innocent of one crime.
-  claim every one in @facts {
-    every other in @facts {
-      if one.fact is :guilty(crime, person) { other.fact != :innocent(crime, person) }
-    }
-  }
-  // Nobody is on record as guilty of a crime that was done while they were far away.
-  claim every one in @facts {
-    every other in @facts {
-      if one.fact is :guilty(crime, person)
-          and other.fact is :far_away(same, until)
-          and same == person {
-        crime.position >= until
-      }
-    }
-  }
-  // A crime has one culprit at most.
-  claim every one in @facts {
-    every other in @facts {
-      if one.fact is :guilty(crime, _) and other.fact is :guilty(same, _) and same == crime {
-        one == other
-      }
-    }
-  }
-  // Nobody is two of dead, missing and in gaol, or one of those twice over.
-  claim every person: Person {
-    every one in @facts {
-      every other in @facts {
-        if one.fact.keeps_away(person) and other.fact.keeps_away(person) { one == other }
-      }
-    }
-  }
-  // Nobody who is missing or in gaol has confessed to a crime that was done since they were taken.
-  claim every one in @facts {
-    every other in @facts {
-      if other.fact is :guilty(crime, person) { not one.fact.detains_during(crime, person) }
-    }
-  }
-  // Nobody is kept in gaol without a confession that still stands.
-  claim every one in @facts {
-    if one.fact is :gaoled(prisoner, _) {
-      any other in @facts { other.fact is :guilty(_, person) and person == prisoner }
-    }
-  }
+
+  // -- The cast --
   // The cast is the first seven, and those whom a scene has introduced.
   claim @headcount == 7 + @scenes.count(scene => scene.move is :arrive)
   claim every person: Person {
@@ -188,27 +132,26 @@ pub type Canon {
       if published.fact.names(person) { person < @headcount }
     }
   }
-  // Nobody has two marriages, or is married and dead.
-  claim every person: Person {
-    every one in @facts {
-      every other in @facts {
-        if one.fact.is_marriage_of(person) and one != other {
-          not other.fact.is_marriage_of(person) and other.fact != :dead(person)
-        }
-      }
+
+  // -- Crimes and questions --
+  // A crime cites the scene in which it's done.
+  claim every scene in @scenes {
+    if scene.move is :open(_, _, _) and scene.opens is some(question) {
+      question.crime.position == scene.position
     }
+  }
+  // Only crimes that have happened are asked about or confessed to, so a new one has no culprit.
+  claim every scene in @scenes {
+    if scene.opens is some(question) { has_happened(question.crime, @scenes) }
+  }
+  claim every published in @facts {
+    if published.fact is :guilty(crime, _) { has_happened(crime, @scenes) }
   }
   // Questions are numbered 1, 2, 3 and so on, in the order they were opened.
   claim every at, question in questions_in(@scenes) { question.number == at + 1 }
   // A question cites the chapter that opened it.
   claim every scene in @scenes {
     if scene.opens is some(question) { question.opened_in == scene.chapter }
-  }
-  // A crime cites the scene in which it's done.
-  claim every scene in @scenes {
-    if scene.move is :open(_, _, _) and scene.opens is some(question) {
-      question.crime.position == scene.position
-    }
   }
   // No open question asks what another asks, or what the facts already tell.
   claim every one: Question {
@@ -227,12 +170,80 @@ pub type Canon {
       }
     }
   }
-  // Only crimes that have happened are asked about or confessed to, so a new one has no culprit.
-  claim every scene in @scenes {
-    if scene.opens is some(question) { has_happened(question.crime, @scenes) }
-  }
+
+  // -- How facts come and go --
+  // Nothing is on record that no scene stated, and each fact cites the chapter that did.
   claim every published in @facts {
-    if published.fact is :guilty(crime, _) { has_happened(crime, @scenes) }
+    any scene in @scenes {
+      scene.states(published.fact) and scene.chapter == published.chapter
+    }
+  }
+  // A fact stands until a new scene overturns it or brings it to its natural end.
+  claim every method {
+    every published in old @facts {
+      @facts.has(published)
+        or (@scenes.size > (old @scenes).size
+          and @scenes.last() is some(scene)
+          and (scene.overturns.has(published) or scene.move.ends(published.fact, old @facts)))
+    }
+  }
+
+  // -- Guilt --
+  // A crime has one culprit at most.
+  claim every one in @facts {
+    every other in @facts {
+      if one.fact is :guilty(crime, _) and other.fact is :guilty(same, _) and same == crime {
+        one == other
+      }
+    }
+  }
+  // Nobody is on record as both guilty and innocent of one crime.
+  claim every one in @facts {
+    every other in @facts {
+      if one.fact is :guilty(crime, person) { other.fact != :innocent(crime, person) }
+    }
+  }
+  // Nobody is on record as guilty of a crime that was done while they were far away.
+  claim every one in @facts {
+    every other in @facts {
+      if one.fact is :guilty(crime, person)
+          and other.fact is :far_away(same, until)
+          and same == person {
+        crime.position >= until
+      }
+    }
+  }
+  // Nobody who is missing or in gaol has confessed to a crime that was done since they were taken.
+  claim every one in @facts {
+    every other in @facts {
+      if other.fact is :guilty(crime, person) { not one.fact.detains_during(crime, person) }
+    }
+  }
+
+  // -- Death, disappearance, gaol and marriage --
+  // Nobody is two of dead, missing and in gaol, or one of those twice over.
+  claim every person: Person {
+    every one in @facts {
+      every other in @facts {
+        if one.fact.keeps_away(person) and other.fact.keeps_away(person) { one == other }
+      }
+    }
+  }
+  // Nobody is kept in gaol without a confession that still stands.
+  claim every one in @facts {
+    if one.fact is :gaoled(prisoner, _) {
+      any other in @facts { other.fact is :guilty(_, person) and person == prisoner }
+    }
+  }
+  // Nobody has two marriages, or is married and dead.
+  claim every person: Person {
+    every one in @facts {
+      every other in @facts {
+        if one.fact.is_marriage_of(person) and one != other {
+          not other.fact.is_marriage_of(person) and other.fact != :dead(person)
+        }
+      }
+    }
   }
 
 spec fn questions_in(scenes: [Scene]) -> [Question] { scenes.filter_map(scene => scene.opens) }
@@ -300,11 +311,19 @@ pub fn Canon.end_chapter(edit self) { @chapter += 1 }
 
 // Adds a scene to the current chapter, or fails with a Refusal.
 pub fn Canon.write(edit self, move: Move, is_twist: Bool = false) -> Scene {
+  // -- Which moves are accepted --
+  // A move that makes sense is accepted if, and only if, it's a twist just when it has to be.
+  claim succeeds
+    == ((old self).makes_sense(move)
+      and is_twist == any published in old @facts { move.contradicts(published.fact) })
+  claim if succeeds { result.is_twist() == is_twist }
+
   claim if fails { identical(self, old self) }
   claim if succeeds {
     @scenes == old @scenes + [result] and result.move == move and result.chapter == @chapter
   }
 
+  // -- What a scene adds --
   // All that the scene states goes on record.
   claim if succeeds {
     every fact: Fact {
@@ -338,12 +357,7 @@ pub fn Canon.write(edit self, move: Move, is_twist: Bool = false) -> Scene {
     }
   }
 
-  // A move that makes sense is accepted if, and only if, it's a twist just when it has to be.
-  claim succeeds
-    == ((old self).makes_sense(move)
-      and is_twist == any published in old @facts { move.contradicts(published.fact) })
-  claim if succeeds { result.is_twist() == is_twist }
-
+  // -- Which facts leave the record --
   // A twist overturns just the facts that it contradicts. Those leave the record, as do the facts
   // that run out, unless the scene states them anew.
   claim if succeeds {
@@ -371,6 +385,7 @@ pub fn Canon.write(edit self, move: Move, is_twist: Bool = false) -> Scene {
     }
   }
 
+  // -- What never happens without a twist --
   // Without a twist, the dead, the missing and prisoners take no part in any scene.
   claim if succeeds and not is_twist {
     match move {
@@ -408,6 +423,7 @@ pub fn Canon.write(edit self, move: Move, is_twist: Bool = false) -> Scene {
     }
   }
 
+  // -- Homecomings --
   // Whoever is rescued or freed is innocent of each crime that was done while they were gone.
   claim if succeeds {
     every published in result.ends {
