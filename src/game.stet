@@ -135,10 +135,6 @@ pub fn Game.write(edit self, move: Move, is_twist: Bool = false) -> Scene {
         == (any published in (old self).manuscript().facts { move.contradicts(published.fact) })
       and (old self).pages_left() >= if move is :reveal(_, _) | :wedding(_, _) { 2 } else { 1 })
 
-  claim if succeeds and not is_twist {
-    every published in (old self).manuscript().facts { not move.contradicts(published.fact) }
-  }
-
   // The first named at a wedding takes the surname that the other has then. No other surname
   // changes.
   claim every person: Person {
