@@ -2,6 +2,8 @@
 import ./cast { Headcount, Person, first_cast_size, full_cast_size }
 import ./plot { Crime, Fact, Move, Published, Question }
 
+part canon_lemmas
+
 // Says that someone was being held away when a crime was done, and so is innocent of it.
 pub data Absence { crime: Crime, person: Person }
 
@@ -450,87 +452,64 @@ pub fn Canon.write(edit self, move: Move, is_twist: Bool = false) -> Scene {
   if is_twist and overturns.is_empty() { fail Refusal.needless_twist }
   if not is_twist and not overturns.is_empty() { fail Refusal.contradicts(overturns) }
 
-  prove is_twist == any published in @facts { move.contradicts(published.fact) }
-  prove if move is :reveal(_, questions) {
-    every question in questions { has_happened(question.crime, @scenes) }
+  scene = @next_scene(move, overturns)
+  @facts.retain(published => not scene.overturns.has(published) and not scene.ends.has(published))
+  spec kept = @facts
+  @facts += scene.establishes().map(fact => Published { fact, chapter: scene.chapter })
+  @scenes.push(scene)
+  if move is :arrive { @headcount += 1 }
+
+  proof {
+    prove is_twist == any published in old @facts { move.contradicts(published.fact) }
+    prove if move is :reveal(_, questions) {
+      every question in questions { has_happened(question.crime, old @scenes) }
+    }
+
+    prove every absence in scene.absences {
+      not (old self).holds(:guilty(absence.crime, absence.person))
+    }
+
+    prove every absence in scene.absences {
+      if move is :reveal(culprit, _) { culprit != absence.person } else { move is :reopen(_, _) }
+    }
+
+    prove every published in kept {
+      not move.contradicts(published.fact) and not move.ends(published.fact, old @facts)
+    }
+
+    prove every fact: Fact {
+      if scene.states(fact) { @facts.has(Published { fact, chapter: @chapter }) }
+    }
+
+    prove every published in old @facts {
+      @facts.has(published)
+        or move.contradicts(published.fact)
+        or move.ends(published.fact, old @facts)
+    }
+
+    the_absent_are_cleared(old self, scene, @facts)
+    prisoners_have_confessed(old self, scene, @facts)
   }
 
-  opens = @question_raised_by(move)
-  introduces: Person? = if move is :arrive { Person(@headcount) } else { none }
+  scene
+}
+
+fn Canon.next_scene(self, move: Move, take overturns: List<Published>) -> Scene {
   ends =
     @facts.filter(published => move.ends(published.fact, @facts) and not overturns.has(published))
 
   // A twist that brings someone back ends no absence, since it says that they were never held.
   absences = @absences_ended_by(ends)
-  prove every absence in absences { not @holds(:guilty(absence.crime, absence.person)) }
-  prove every absence in absences {
-    if move is :reveal(culprit, _) { culprit != absence.person } else { move is :reopen(_, _) }
-  }
-
-  // Each absence is listed, or its person has an earlier clearing that this scene leaves alone.
-  prove every published in ends {
-    every absence: Absence {
-      if published.fact.detains_during(absence.crime, absence.person)
-          and tells_of(absence.crime, @scenes) {
-        absences.has(absence) or any clearing in @facts {
-          clearing.fact == :innocent(absence.crime, absence.person)
-            and not overturns.has(clearing)
-            and not ends.has(clearing)
-        }
-      }
-    }
-  }
-
-  scene = Scene {
+  Scene {
     position: @scenes.size,
     chapter: @chapter,
     move,
-    opens,
-    introduces,
+    opens: @question_raised_by(move),
+    introduces: if move is :arrive { Person(@headcount) } else { none },
     overturns,
     ends,
     absences,
   }
-
-  @facts.retain(published => not overturns.has(published) and not ends.has(published))
-  prove every published in @facts {
-    not move.contradicts(published.fact) and not move.ends(published.fact, old @facts)
-  }
-
-  @facts += scene.establishes().map(fact => Published { fact, chapter: scene.chapter })
-  @scenes.push(scene)
-  if move is :arrive { @headcount += 1 }
-
-  prove every fact: Fact {
-    if scene.states(fact) { @facts.has(Published { fact, chapter: @chapter }) }
-  }
-
-  // The rescued and the freed are cleared by their absences, and lose no earlier clearing.
-  prove every absence in scene.absences { scene.states(:innocent(absence.crime, absence.person)) }
-  prove every absence in scene.absences {
-    @facts.has(Published { fact: :innocent(absence.crime, absence.person), chapter: @chapter })
-  }
-
-  prove every published in old @facts {
-    if published.fact is :innocent(_, person)
-        and not (move is :reveal(culprit, _) and culprit == person) {
-      @facts.has(published)
-    }
-  }
-
-  // A new prisoner has just confessed, and a confession stands until it's taken back.
-  prove if move is :reveal(culprit, questions) {
-    scene.states(:guilty(questions[0].crime, culprit))
-      and @facts.has(Published { fact: :guilty(questions[0].crime, culprit), chapter: @chapter })
-  }
-
-  prove every published in old @facts {
-    if published.fact is :guilty(crime, person) and move != :reopen(crime, person) {
-      @facts.has(published)
-    }
-  }
-
-  scene
 }
 
 // Says why a move makes no sense at this point in the story.
