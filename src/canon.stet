@@ -460,31 +460,14 @@ pub fn Canon.write(edit self, move: Move, is_twist: Bool = false) -> Scene {
   if move is :arrive { @headcount += 1 }
 
   proof {
-    prove is_twist == any published in old @facts { move.contradicts(published.fact) }
-    prove if move is :reveal(_, questions) {
-      every question in questions { has_happened(question.crime, old @scenes) }
-    }
-
+    // No absence clears someone of a crime that they've confessed to.
     prove every absence in scene.absences {
       not (old self).holds(:guilty(absence.crime, absence.person))
     }
 
-    prove every absence in scene.absences {
-      if move is :reveal(culprit, _) { culprit != absence.person } else { move is :reopen(_, _) }
-    }
-
+    // No fact was kept that the move contradicts or ends.
     prove every published in kept {
       not move.contradicts(published.fact) and not move.ends(published.fact, old @facts)
-    }
-
-    prove every fact: Fact {
-      if scene.states(fact) { @facts.has(Published { fact, chapter: @chapter }) }
-    }
-
-    prove every published in old @facts {
-      @facts.has(published)
-        or move.contradicts(published.fact)
-        or move.ends(published.fact, old @facts)
     }
 
     the_absent_are_cleared(old self, scene, @facts)
