@@ -62,7 +62,6 @@ data Operands { people: List<Person> = [], questions: List<Question> = [] }
 
 // Names and numbers can't be mistaken for each other, so they may come in any order.
 fn parse_operands(game: Game, words: [Str]) -> Operands {
-  names = game.names()
   var operands = Operands {}, at = 0
   while words.get(at) is some(word) {
     at += 1
@@ -71,7 +70,7 @@ fn parse_operands(game: Game, words: [Str]) -> Operands {
     } else if word != "and" {
       person = parse_person(game, word)
       operands.people.push(person)
-      if words.get(at) is some(next) and names.is_full_name(word, next, person) { at += 1 }
+      if words.get(at) is some(next) and game.names().is_full_name(word, next, person) { at += 1 }
     }
   }
 

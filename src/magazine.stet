@@ -9,9 +9,9 @@ import ./voices
 
 pub fn show_story(edit sheet: Sheet, game: Game) {
   sheet.heading("{game.serial.title}: the story so far")
-  for chapter in 1..game.published.chapter {
-    for at, scene in game.published.scenes_of(chapter) {
-      lead = if at == 0 { "{chapter}. " } else { "" }
+  for chapter in game.published.scenes.chunks_by(scene => scene.chapter) {
+    for at, scene in chapter {
+      lead = if at == 0 { "{scene.chapter}. " } else { "" }
       sheet.say(game.serial.scene(game.published, scene), lead.pad_start(5))
     }
   }

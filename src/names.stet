@@ -51,5 +51,6 @@ fn Names.starts_first_name(self, lowercase: Str, person: Person) -> Bool {
 }
 
 fn Names.is_surname(self, lowercase: Str, person: Person) -> Bool {
-  @surnames[person].lower_ascii() == lowercase
+  // Comparing sizes first saves making a lowercase copy of most surnames.
+  @surnames[person].size == lowercase.size and @surnames[person].lower_ascii() == lowercase
 }
